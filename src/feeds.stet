@@ -1,0 +1,50 @@
+// What feeds are made of, and how a reader's feed is put together from them.
+
+pub type User = Text where it.size > 0, "can't be empty"
+pub type PostId = Text where it.size > 0, "can't be empty"
+
+// `seq` is the number of the event that made the post.
+pub data Post { id: PostId, author: User, at: Moment, seq: Int, text: Text }
+
+// Posts are ordered by posting time, and by their events if that's a tie.
+pub type Position = (Moment, Int)
+
+pub fn Post.position(self) -> Position { (@at, @seq) }
+
+// Which of an author's posts a follower gets: all that arrived after the event `after`, and the
+// earlier ones from `oldest` on.
+pub data Window { after: Int, oldest: Position? }
+
+pub fn Window.covers(self, post: Post) -> Bool {
+  post.seq > @after or (@oldest is some(oldest) and post.position() >= oldest)
+}
+
+// Each reader has a home feed, and a popular author also has a shared list.
+pub type Feed = home(User) | shared_list(User)
+
+// A feed holds copies of posts. A home feed also holds links to authors' shared lists.
+pub type Item = post(PostId) | link(User)
+pub type Content = post(Post) | link(Window)
+
+// The place of one item in one feed. A feed can't hold an item twice, so a write can be repeated.
+pub data Slot { feed: Feed, item: Item }
+
+// Fills a slot, or empties it if there's no content.
+pub data Write { slot: Slot, content: Content? }
+
+// Returns what a reader sees, newest first, given the copies in their home feed and the posts that
+// its links lead to.
+pub fn merge(posts: [Post]) -> List<Post> {
+  claim every i in 1..result.size { result[i - 1].at >= result[i].at }
+  claim every post in posts { result.count(shown => shown.id == post.id) == 1 }
+  claim every shown in result { posts.has(shown) }
+
+  var ids = Set<PostId>(), merged = List<Post>()
+  for post in posts {
+    if ids.add(post.id) { merged.push(post) }
+  }
+
+  merged.sort_by(post => post.position())
+  merged.reverse()
+  merged
+}
