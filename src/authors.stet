@@ -3,18 +3,25 @@
 // Nothing here says what to write. `wanted` says what a slot should hold now, and each change
 // returns the slots whose answer it may have changed. So a slot that's still waiting when its post
 // is edited or deleted gets the latest version, or nothing.
+//
+// A post is either copied or shared for all its life. So when an author crosses the popularity
+// threshold, either way, nothing has to be moved, and no reader gets a post by both routes.
 import sorted
 import ./feeds { Content, Feed, Item, Position, Post, PostId, Slot, User, Window }
 
 pub type Author {
   pub readonly name: User,
   pub readonly posts: Map<PostId, Post> = Map(),  // Deleted posts aren't kept.
+  pub readonly shared_posts: Set<PostId> = Set(),
+  pub readonly has_shared_list: Bool = false,
   pub readonly latest_seq: Int = 0,
   pub readonly followers: Map<User, Window> = Map(),
   pub readonly blocked_by: Set<User> = Set(),
   timeline: sorted.SortedMap<Position, PostId> = sorted.SortedMap.new(),
 }
   claim every reader in @blocked_by { not @followers.has(reader) }
+  claim every id in @shared_posts { @has_shared_list and @posts.has(id) }
+  claim every _, window in @followers { window.after <= @latest_seq }
   claim @timeline.is_valid()
   claim every id, post in @posts {
     post.seq <= @latest_seq and @timeline.get(post.position()) == id
@@ -26,11 +33,35 @@ pub fn Author.new(name: User) -> Author { Author { name } }
 pub fn Author.wanted(self, slot: Slot) -> Content? {
   claim if slot.feed is :home(reader) and @blocked_by.has(reader) { result is none }
 
-  :home(reader) = slot.feed else return none
-  :post(id) = slot.item else return none
-  window = try @followers.get(reader)
-  post = try @posts.get(id)
-  if window.covers(post) { :post(post) } else { none }
+  match (slot.feed, slot.item) {
+    (:home(reader), :post(id)) => {
+      window = try @followers.get(reader)
+      post = try @posts.get(id)
+      if window.covers(post) and not @shared_posts.has(id) { :post(post) } else { none }
+    }
+    (:home(reader), :link(author)) => {
+      window = try @followers.get(reader)
+      if author == @name and @has_shared_list { :link(window) } else { none }
+    }
+    (:shared_list(author), :post(id)) => {
+      post = try @posts.get(id)
+      if author == @name and @shared_posts.has(id) { :post(post) } else { none }
+    }
+    (:shared_list(_), :link(_)) => none
+  }
+}
+
+// A follower gets each post in their window by just one route, and nobody else gets it by either.
+pub proof fn reaches_each_follower_once(author: Author, reader: User, id: PostId) {
+  spec is_copied = author.wanted(copy_slot(reader, id)) is some(:post(_))
+  spec is_linked = author.wanted(link_slot(reader, author.name)) is some(:link(linked))
+    and author.wanted(shared_slot(author.name, id)) is some(:post(listed))
+    and linked.covers(listed)
+  spec is_due = author.followers.get(reader) is some(window)
+    and author.posts.get(id) is some(post)
+    and window.covers(post)
+  claim not (is_copied and is_linked)
+  claim is_due == (is_copied or is_linked)
 }
 
 // True if `stale` has every slot that should hold something else after a change.
@@ -38,14 +69,29 @@ spec fn is_complete(stale: [Slot], before: Author, after: Author) -> Bool {
   every slot: Slot { after.wanted(slot) == before.wanted(slot) or stale.has(slot) }
 }
 
-pub fn Author.publish(edit self, post: Post) -> List<Slot> {
+// The post goes in the shared list if the author has at least `popular_at` followers.
+pub fn Author.publish(edit self, post: Post, popular_at: Int) -> List<Slot> {
   require not @posts.has(post.id) and post.seq > @latest_seq
   claim is_complete(result, old self, self)
+  claim @posts.get(post.id) == post
+  claim every reader, window in old @followers {
+    @followers.get(reader) == window and window.covers(post)
+  }
 
   @latest_seq = post.seq
   @posts[post.id] = post
   _ = @timeline.put(post.position(), post.id)
-  @slots_of_post(post.id)
+  if @followers.size < popular_at { return @slots_of_post(post.id) }
+
+  var stale = List<Slot>()
+  if not @has_shared_list {
+    for reader, _ in @followers { stale.push(link_slot(reader, @name)) }
+    @has_shared_list = true
+  }
+
+  @shared_posts.add(post.id)
+  stale.push(shared_slot(@name, post.id))
+  stale
 }
 
 pub fn Author.revise(edit self, id: PostId, text: Str) -> List<Slot> {
@@ -63,6 +109,7 @@ pub fn Author.delete(edit self, id: PostId) -> List<Slot> {
   claim every feed: Feed { @wanted(Slot { feed, item: :post(id) }) is none }
 
   stale = @slots_of_post(id)
+  @shared_posts.swap_remove(id)
   if @posts.swap_remove(id) is some(post) { _ = @timeline.remove(post.position()) }
   stale
 }
@@ -76,7 +123,9 @@ pub fn Author.add_follower(edit self, reader: User, backfill: Size) -> List<Slot
 
   oldest = @oldest_of_latest(backfill)
   @followers[reader] = Window { after: @latest_seq, oldest }
-  @slots_from(reader, oldest else return [])
+  var stale = if oldest is some(from) { @copies_from(reader, from) } else { [] }
+  if @has_shared_list { stale.push(link_slot(reader, @name)) }
+  stale
 }
 
 pub fn Author.remove_follower(edit self, reader: User) -> List<Slot> {
@@ -105,6 +154,14 @@ pub fn Author.remove_block(edit self, reader: User) {
 
 fn copy_slot(reader: User, id: PostId) -> Slot { Slot { feed: :home(reader), item: :post(id) } }
 
+fn link_slot(reader: User, author: User) -> Slot {
+  Slot { feed: :home(reader), item: :link(author) }
+}
+
+fn shared_slot(author: User, id: PostId) -> Slot {
+  Slot { feed: :shared_list(author), item: :post(id) }
+}
+
 // Returns every slot that should hold this post.
 fn Author.slots_of_post(self, id: PostId) -> List<Slot> {
   claim every feed: Feed {
@@ -113,6 +170,8 @@ fn Author.slots_of_post(self, id: PostId) -> List<Slot> {
   }
 
   post = @posts.get(id) else return []
+  if @shared_posts.has(id) { return [shared_slot(@name, id)] }
+
   var slots = List<Slot>()
   for reader, window in @followers {
     invariant every other, theirs in @followers {
@@ -136,12 +195,15 @@ fn Author.slots_of_follower(self, reader: User) -> List<Slot> {
   var slots = List<Slot>()
   for id, post in @posts {
     invariant every other_id, other in @posts {
-      if window.covers(other) and not _rest.has(other_id) { slots.has(copy_slot(reader, other_id)) }
+      if window.covers(other) and not @shared_posts.has(other_id) and not _rest.has(other_id) {
+        slots.has(copy_slot(reader, other_id))
+      }
     }
 
-    if window.covers(post) { slots.push(copy_slot(reader, id)) }
+    if window.covers(post) and not @shared_posts.has(id) { slots.push(copy_slot(reader, id)) }
   }
 
+  if @has_shared_list { slots.push(link_slot(reader, @name)) }
   slots
 }
 
@@ -156,14 +218,22 @@ fn Author.oldest_of_latest(self, count: Size) -> Position? {
   oldest
 }
 
-// Returns the slots of this reader's feed for the posts from `oldest` on.
-fn Author.slots_from(self, reader: User, oldest: Position) -> List<Slot> {
+// Returns the slots of this reader's feed for the copied posts from `oldest` on.
+fn Author.copies_from(self, reader: User, oldest: Position) -> List<Slot> {
   claim every id, post in @posts {
-    if post.position() >= oldest { result.has(copy_slot(reader, id)) }
+    if post.position() >= oldest and not @shared_posts.has(id) { result.has(copy_slot(reader, id)) }
   }
 
   var slots = List<Slot>()
-  for entry in @timeline.iter().at_least(oldest) { slots.push(copy_slot(reader, entry.value)) }
+  for entry in @timeline.iter().at_least(oldest) {
+    invariant every id, post in @posts {
+      if post.position() >= oldest and not @shared_posts.has(id) {
+        slots.has(copy_slot(reader, id)) or _rest.entries().any(ahead => ahead.value == id)
+      }
+    }
+
+    if not @shared_posts.has(entry.value) { slots.push(copy_slot(reader, entry.value)) }
+  }
 
   slots
 }

@@ -1,6 +1,8 @@
+const popular_at = 3
+
 fn Author.post(edit self, id: PostId, second: Int) -> List<Slot> {
   at = Moment.from_seconds(second)
-  @publish(Post { id, author: @name, at, seq: @latest_seq + 1, text: "first" })
+  @publish(Post { id, author: @name, at, seq: @latest_seq + 1, text: "first" }, popular_at)
 }
 
 fn followed_by(readers: [User]) -> Author {
@@ -49,4 +51,28 @@ test "a block takes the posts back, and the reader has to lift it and follow aga
   ann.remove_block("bob")
   expect ann.wanted(copy_slot("bob", "a")) is none
   expect ann.add_follower("bob", 5) == [copy_slot("bob", "a"), copy_slot("bob", "b")]
+}
+
+test "a popular author's posts are written once, and each feed is linked once" {
+  var ann = followed_by(["bob", "cy", "dee"])
+  links = ["bob", "cy", "dee"].map(reader => link_slot(reader, "ann"))
+  expect ann.post("a", 10) == links + [shared_slot("ann", "a")]
+  expect ann.post("b", 20) == [shared_slot("ann", "b")]
+  expect ann.revise("b", "second") == [shared_slot("ann", "b")]
+  expect ann.delete("b") == [shared_slot("ann", "b")]
+  expect ann.add_follower("eve", 5) == [link_slot("eve", "ann")]
+  expect ann.add_block("eve") == [link_slot("eve", "ann")]
+}
+
+test "a post keeps its route when its author crosses the threshold, either way" {
+  var ann = followed_by(["bob", "cy"])
+  _ = ann.post("copied", 10)
+  _ = ann.add_follower("dee", 5)
+  _ = ann.post("shared", 20)
+  expect ann.add_follower("eve", 5) == [copy_slot("eve", "copied"), link_slot("eve", "ann")]
+
+  for reader in ["bob", "cy", "dee"] { _ = ann.remove_follower(reader) }
+  expect ann.post("copied again", 30) == [copy_slot("eve", "copied again")]
+  expect ann.delete("copied") == [copy_slot("eve", "copied")]
+  expect ann.delete("shared") == [shared_slot("ann", "shared")]
 }
