@@ -65,7 +65,7 @@ pub proof fn reaches_each_follower_once(author: Author, reader: User, id: PostId
 }
 
 // True if `stale` has every slot that should hold something else after a change.
-spec fn is_complete(stale: [Slot], before: Author, after: Author) -> Bool {
+pub spec fn is_complete(stale: [Slot], before: Author, after: Author) -> Bool {
   every slot: Slot { after.wanted(slot) == before.wanted(slot) or stale.has(slot) }
 }
 

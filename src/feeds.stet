@@ -32,9 +32,39 @@ pub data Slot { feed: Feed, item: Item }
 // Fills a slot, or empties it if there's no content.
 pub data Write { slot: Slot, content: Content? }
 
-// Returns what a reader sees, newest first, given the copies in their home feed and the posts that
-// its links lead to.
-pub fn merge(posts: [Post]) -> List<Post> {
+// What some or all of the feed store holds.
+pub data Contents { slots: Map<Slot, Content> = Map() }
+
+pub fn Contents.apply(edit self, take write: Write) {
+  Write { slot, content } = take write
+  match take content {
+    some(filling) => @slots[slot] = filling
+    none => _ = @slots.swap_remove(slot)
+  }
+}
+
+// Returns what a reader sees: the copies in their home feed, and the posts that its links lead to.
+pub fn Contents.view(self, reader: User) -> List<Post> {
+  var found = List<Post>()
+  for slot, content in @slots {
+    if content is :post(post) and @is_shown(reader, slot.feed, post) { found.push(post) }
+  }
+
+  merge(found)
+}
+
+fn Contents.is_shown(self, reader: User, feed: Feed, post: Post) -> Bool {
+  match feed {
+    :home(owner) => owner == reader
+    :shared_list(author) => {
+      link = @slots.get(Slot { feed: :home(reader), item: :link(author) })
+      link is some(:link(window)) and window.covers(post)
+    }
+  }
+}
+
+// Returns each post once, newest first.
+fn merge(posts: [Post]) -> List<Post> {
   claim every i in 1..result.size { result[i - 1].at >= result[i].at }
   claim every post in posts { result.count(shown => shown.id == post.id) == 1 }
   claim every shown in result { posts.has(shown) }

@@ -1,0 +1,90 @@
+// A plain model of what each reader should see once work settles. It knows nothing of slots,
+// windows, chunks or popularity, and calls none of the program's code.
+import ./events { Action, Deletion, NewPost, Pair, Revision, Visit }
+import ./feeds { Post, User }
+
+// There are only a few of each, so that generated steps often concern the same ones.
+pub type Person = ann | bob | cy
+pub type Id = p | q | r | s | t
+pub type Few = Int where 0 <= it <= 3
+
+pub type Step =
+  | post(Id, author: Person, second: Few)
+  | revise(Id, version: Few)
+  | delete(Id)
+  | follow(reader: Person, author: Person)
+  | unfollow(reader: Person, author: Person)
+  | block(reader: Person, author: Person)
+  | unblock(reader: Person, author: Person)
+  | visit(Person)
+
+pub fn Step.action(self) -> Action {
+  match self {
+    :post(id, author, second) => {
+      at = Moment.from_seconds(second)
+      :post(NewPost { id: id.name, author: author.name, at, text: "new" })
+    }
+    :revise(id, version) => :revise(Revision { id: id.name, text: "version {version}" })
+    :delete(id) => :delete(Deletion { id: id.name })
+    :follow(reader, author) => :follow(pair(reader, author))
+    :unfollow(reader, author) => :unfollow(pair(reader, author))
+    :block(reader, author) => :block(pair(reader, author))
+    :unblock(reader, author) => :unblock(pair(reader, author))
+    :visit(reader) => :visit(Visit { reader: reader.name })
+  }
+}
+
+fn pair(reader: Person, author: Person) -> Pair {
+  Pair { reader: reader.name, author: author.name }
+}
+
+pub type Model {
+  backfill: Size,
+  pub readonly seq: Int = 0,
+  posts: List<Post> = [],  // These are kept newest first.
+  used_ids: Set<Text> = Set(),
+  // For each follow, this has the ids of the posts that it has brought.
+  follows: Map<Pair, Set<Text>> = Map(),
+  blocks: Set<Pair> = Set(),
+}
+
+pub fn Model.new(backfill: Size) -> Model { Model { backfill } }
+
+pub fn Model.apply(edit self, action: Action) {
+  @seq += 1
+  match action {
+    :post(new) => if @used_ids.add(new.id) { @add_post(new) }
+    :revise(revision) => for edit post in @posts {
+      if post.id == revision.id { post.text = revision.text }
+    }
+    :delete(deletion) => {
+      @used_ids.add(deletion.id)
+      @posts.retain(post => post.id != deletion.id)
+    }
+    :follow(follow) => if not @blocks.has(follow) and not @follows.has(follow) {
+      theirs = @posts.filter(post => post.author == follow.author)
+      @follows[follow] = Set.of(theirs.first_items(@backfill).map(post => "{post.id}"))
+    }
+    :unfollow(follow) => _ = @follows.swap_remove(follow)
+    :block(block) => {
+      @blocks.add(block)
+      _ = @follows.swap_remove(block)
+    }
+    :unblock(block) => @blocks.swap_remove(block)
+    :visit(_) => {}
+  }
+}
+
+fn Model.add_post(edit self, new: NewPost) {
+  post = Post { id: new.id, author: new.author, at: new.at, seq: @seq, text: new.text }
+  @posts.insert(@posts.count(other => other.at > new.at), post)
+  for follow in @follows.keys() {
+    if follow.author == new.author { @follows[follow].add(new.id) }
+  }
+}
+
+pub fn Model.feed(self, reader: User) -> List<Post> {
+  @posts.filter(post => {
+    @follows.get(Pair { reader, author: post.author }) is some(brought) and brought.has(post.id)
+  })
+}
