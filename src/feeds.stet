@@ -1,4 +1,5 @@
 // What feeds are made of, and how a reader's feed is put together from them.
+import crc
 
 pub type User = Text where it.size > 0, "can't be empty"
 pub type PostId = Text where it.size > 0, "can't be empty"
@@ -21,6 +22,28 @@ pub fn Window.covers(self, post: Post) -> Bool {
 
 // Each reader has a home feed, and a popular author also has a shared list.
 pub type Feed = home(User) | shared_list(User)
+
+pub fn Feed.owner(self) -> read User {
+  match self {
+    :home(user) | :shared_list(user) => user
+  }
+}
+
+// The store is split into shards, each with its own file and its own writer. Changing their number
+// or `Feed.shard` would lose the feeds of an existing store.
+pub const shard_count = 17
+pub type Shard = Int where 0 <= it < shard_count
+
+// The shared lists have a shard to themselves, so they never wait behind home feeds, and reading a
+// feed takes two shards at most.
+pub const shared_shard: Shard = 0
+
+pub fn Feed.shard(self) -> Shard {
+  match self {
+    :shared_list(_) => shared_shard
+    :home(reader) => 1 + Int(crc.crc32(0, reader)) % (shard_count - 1)
+  }
+}
 
 // A feed holds copies of posts. A home feed also holds links to authors' shared lists.
 pub type Item = post(PostId) | link(User)

@@ -25,3 +25,8 @@ test "a window with no recent posts covers only later ones" {
   window = Window { after: 5, oldest: none }
   expect not window.covers(post("earlier", 99, 5)) and window.covers(post("later", 1, 6))
 }
+
+test "feeds stay in the shards where existing stores have them" {
+  expect ["ann", "bob", "cy"].map(reader => Int(Feed.home(reader).shard())) == [4, 1, 4]
+  expect Feed.shared_list("ann").shard() == 0
+}
