@@ -33,6 +33,12 @@ pub fn Backlog.add(edit self, slot: Slot) {
   if @waiting[slot.feed].add(slot.item) { @size += 1 }
 }
 
+pub fn Backlog.add_all(edit self, slots: [Slot]) {
+  claim every slot: Slot { @has(slot) == ((old self).has(slot) or slots.has(slot)) }
+
+  for slot in slots { @add(slot) }
+}
+
 pub fn Backlog.remove(edit self, slot: Slot) {
   claim every other: Slot { @has(other) == ((old self).has(other) and other != slot) }
 
