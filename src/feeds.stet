@@ -1,4 +1,5 @@
 // What feeds are made of, and how a reader's feed is put together from them.
+import bytes { Bytes }
 import crc
 
 pub type User = Text where it.size > 0, "can't be empty"
@@ -54,6 +55,11 @@ pub data Slot { feed: Feed, item: Item }
 
 // Fills a slot, or empties it if there's no content.
 pub data Write { slot: Slot, content: Content? }
+
+// Writes that go to one shard together.
+pub data Chunk { writes: List<Write> }
+
+pub Chunk is Bytes { is_saved = true }
 
 // What some or all of the feed store holds.
 pub data Contents { slots: Map<Slot, Content> = Map() }

@@ -1,0 +1,98 @@
+// The feed store. Each shard is a log of the chunks that were written to it.
+import bytes
+import error
+import tasks
+import server/wal
+import ./feeds { Chunk, Contents, Feed, Post, Shard, User, Write, shared_shard }
+
+const writes_per_checkpoint_record = 1000
+
+fn log_name(shard: Shard) -> Text {
+  if shard == shared_shard { "shared" } else { "feeds-{shard.zero_pad(2)}" }
+}
+
+fn log_folder(folder: Path, shard: Shard) -> Path { "{folder}/{log_name(shard)}" }
+
+// Opens a shard, and passes `work` a function that returns once a chunk is safely stored in it.
+pub fn with_shard(
+  folder: Path,
+  shard: Shard,
+  work: fn(fn(Chunk) fails error.Error) fails error.Error,
+) {
+  var log = wal.open(log_folder(folder, shard), log_name(shard), _ => true)
+  with wal.Wal = edit log {
+    tasks.cancel_when(
+      () => work(chunk => append(chunk)),
+      () => wal.run_writer(
+        checkpoint => compact(folder, shard, checkpoint),
+        record => bytes.try_decode<Chunk>(record) is not none,
+      ),
+    )
+  }
+}
+
+fn append(chunk: Chunk) {
+  number = wal.write(bytes.encode(chunk)) catch e {
+    fail error.other("can't write to the feeds: {e}")
+  }
+
+  if not wal.wait_synced(number) { fail error.other("can't sync the feeds") }
+}
+
+// Puts just what the shard holds now in the checkpoint, which drops deleted and replaced text.
+fn compact(folder: Path, shard: Shard, checkpoint: wal.Checkpoint) -> Bool {
+  // The read may also see later chunks. Those are replayed over the checkpoint, which is harmless.
+  if not wal.wait_synced(wal.last_seq()) { return false }
+  contents = load(folder, shard, _ => true) catch e {
+    Log.line("couldn't compact {log_name(shard)}: {e}")
+    return false
+  }
+
+  var chunk = Chunk { writes: [] }
+  for slot, content in contents.slots {
+    chunk.writes.push(Write { slot, content })
+    if chunk.writes.size == writes_per_checkpoint_record {
+      checkpoint.put(bytes.encode(chunk))
+      chunk.writes.clear()
+    }
+  }
+
+  checkpoint.put(bytes.encode(chunk))
+  true
+}
+
+// Returns what the reader sees. This may be called while a worker is writing.
+pub fn read_feed(folder: Path, reader: User) -> List<Post> {
+  home = Feed.home(reader)
+  var contents = load(folder, home.shard(), feed => feed == home)
+  lists = Set.of(contents.slots.filter_map((slot, _) => {
+    if slot.item is :link(author) { Feed.shared_list(author) } else { none }
+  }))
+
+  if not lists.is_empty() {
+    shared = load(folder, shared_shard, feed => lists.has(feed))
+    for slot, content in shared.slots { contents.slots[slot] = content }
+  }
+
+  contents.view(reader)
+}
+
+fn load(folder: Path, shard: Shard, is_needed: fn(Feed) -> Bool) -> Contents {
+  loop {
+    var contents = Contents {}
+    wal.read(log_folder(folder, shard), log_name(shard), record => {
+      chunk = bytes.try_decode<Chunk>(record) else return false
+      for write in take chunk.writes {
+        if is_needed(write.slot.feed) { contents.apply(write) }
+      }
+
+      true
+    }) catch e {
+      // The worker compacted the shard during the read.
+      if e.cause is :busy and tasks.sleep(10ms) is :woke { continue }
+      fail e
+    }
+
+    return contents
+  }
+}

@@ -1,0 +1,58 @@
+import system { FakeDisk }
+import ./feeds { Slot, Window }
+
+with Fs, Disk, FileInfo, FileControl = FakeDisk.new()
+
+const folder: Path = "store"
+
+fn put(feed: Feed, id: Text, second: Int, text: Str = "") -> Write {
+  post = Post { id, author: "ann", at: Moment.from_seconds(second), seq: second, text }
+  Write { slot: Slot { feed, item: :post(id) }, content: :post(post) }
+}
+
+fn remove(feed: Feed, id: Text) -> Write {
+  Write { slot: Slot { feed, item: :post(id) }, content: none }
+}
+
+// Stores each write as a chunk of its own.
+fn store_all(writes: [Write]) {
+  with_shard(folder, writes[0].slot.feed.shard(), store => {
+    for write in writes { store(Chunk { writes: [write] }) }
+  })
+}
+
+fn ids(reader: User) -> Text { read_feed(folder, reader).map(post => post.id).join(" ") }
+
+test "a feed has its own copies and the shared posts in its window, in order of time" {
+  cy = Feed.home("cy")
+  link = Write {
+    slot: Slot { feed: cy, item: :link("ann") },
+    content: :link(Window { after: 1, oldest: none }),
+  }
+
+  store_all([put(cy, "d", 4), put(cy, "b", 2), put(cy, "gone", 5), put(:home("ann"), "x", 6), link])
+  store_all([remove(cy, "gone"), put(cy, "b", 2)])
+  store_all([
+    put(:shared_list("ann"), "a", 1),
+    put(:shared_list("ann"), "c", 3),
+    put(:shared_list("eve"), "y", 7),
+  ])
+  expect ids("cy") == "d c b" and ids("ann") == "x"
+}
+
+test "compacting a shard as it's written keeps every post, and erases deleted text" {
+  bob = Feed.home("bob")
+  long = "x".repeat(2000)
+  with_shard(folder, bob.shard(), store => {
+    store(Chunk { writes: [put(bob, "gone", 0, "a secret")] })
+    store(Chunk { writes: [remove(bob, "gone")] })
+    for batch in 0..30 {
+      store(Chunk { writes: List.filled_by(100, i => put(bob, "{batch}.{i}", batch, long)) })
+    }
+
+    _ = tasks.sleep(1s)
+  })
+
+  expect read_feed(folder, "bob").size == 3000
+  expect not Fs.files.any((_, contents) => contents.contains("a secret"))
+}
