@@ -29,6 +29,53 @@ pub type Author {
 
 pub fn Author.new(name: User) -> Author { Author { name } }
 
+// An Author is saved without its timeline, which is rebuilt from its posts.
+pub data SavedAuthor {
+  name: User,
+  posts: List<Post>,
+  shared_posts: Set<PostId>,
+  has_shared_list: Bool,
+  latest_seq: Int,
+  followers: Map<User, Window>,
+  blocked_by: Set<User>,
+}
+
+pub Author is StandIn {
+  fn stand_in(self) -> SavedAuthor {
+    SavedAuthor {
+      name: @name,
+      posts: @posts.values(),
+      shared_posts: @shared_posts,
+      has_shared_list: @has_shared_list,
+      latest_seq: @latest_seq,
+      followers: @followers,
+      blocked_by: @blocked_by,
+    }
+  }
+
+  fn from_stand_in(take saved: SavedAuthor) -> Author? {
+    SavedAuthor { name, posts, shared_posts, has_shared_list, latest_seq, followers, blocked_by } =
+      take saved
+    var author = Author { name, latest_seq }
+    for post in take posts {
+      if post.seq > latest_seq
+          or author.posts.has(post.id)
+          or author.timeline.has(post.position()) {
+        return none
+      }
+
+      _ = author.timeline.put(post.position(), post.id)
+      author.posts[post.id] = post
+    }
+
+    is_sound = blocked_by.all(reader => not followers.has(reader))
+      and shared_posts.all(id => has_shared_list and author.posts.has(id))
+      and followers.all((_, window) => window.after <= latest_seq)
+    if not is_sound { return none }
+    Author { ..author, shared_posts, has_shared_list, followers, blocked_by }
+  }
+}
+
 // Returns what this slot should hold of the author's, once work settles.
 pub fn Author.wanted(self, slot: Slot) -> Content? {
   claim if slot.feed is :home(reader) and @blocked_by.has(reader) { result is none }

@@ -18,6 +18,27 @@ pub fn Backlog.new() -> Backlog {
   Backlog { queues: List.filled_by(shard_count, _ => sorted.SortedMap.new()) }
 }
 
+pub data SavedBacklog { last_active: Map<User, Int>, slots: List<Slot> }
+
+pub Backlog is StandIn {
+  fn stand_in(self) -> SavedBacklog { SavedBacklog { last_active: @last_active, slots: @slots() } }
+
+  fn from_stand_in(take saved: SavedBacklog) -> Backlog? {
+    var backlog = Backlog { ..Backlog.new(), last_active: take saved.last_active }
+    backlog.add_all(saved.slots)
+    backlog
+  }
+}
+
+pub fn Backlog.slots(self) -> List<Slot> {
+  var slots = List<Slot>()
+  for feed, items in @waiting {
+    for item in items { slots.push(Slot { feed, item }) }
+  }
+
+  slots
+}
+
 pub fn Backlog.has(self, slot: Slot) -> Bool {
   @waiting.get(slot.feed) is some(items) and items.has(slot.item)
 }

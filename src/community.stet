@@ -1,4 +1,5 @@
 // All the authors. It passes each event to the one that it concerns.
+import bytes { Bytes }
 import ./authors { Author }
 import ./events { Event, NewPost }
 import ./feeds { Content, Post, PostId, Slot, User }
@@ -15,6 +16,8 @@ pub type Community {
   pub readonly deleted: Set<PostId> = Set(),
 }
   claim every id in @deleted { not @author_of.has(id) }
+
+pub Community is Bytes
 
 pub fn Community.new() -> Community { Community {} }
 

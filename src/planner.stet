@@ -3,12 +3,15 @@
 // It keeps to one rule: each slot of the store either holds what the community wants there, or is
 // in the backlog. So an empty backlog means that every feed is right. The caller's part is to write
 // a shard's chunks one after another, and to confirm each only once it's stored.
+import bytes { Bytes }
 import ./backlog { Backlog }
 import ./community { Community, Policy }
 import ./events { Event }
 import ./feeds { Shard, Slot, Write }
 
 pub type Planner { pub readonly community: Community, pub readonly backlog: Backlog }
+
+pub Planner is Bytes
 
 pub fn Planner.new() -> Planner {
   Planner { community: Community.new(), backlog: Backlog.new() }

@@ -30,6 +30,15 @@ fn Rig.finish(edit self, shard: Shard, is_confirmed: Bool = true) {
   if is_confirmed { @planner.confirm(@planner.settled_by(chunk)) }
 }
 
+fn Rig.save_and_load(edit self) {
+  loaded = bytes.try_decode<Planner>(bytes.encode(@planner)) else panic("it can't be read back")
+  for shard in 0..shard_count {
+    expect loaded.next_chunk(shard, 99) == @planner.next_chunk(shard, 99)
+  }
+
+  @planner = loaded
+}
+
 fn Rig.settle(edit self) {
   for shard in 0..shard_count {
     @finish(shard)
@@ -56,6 +65,7 @@ type Move =
   | begin(Person?, size: Few)
   | finish(Person?, is_confirmed: Bool)
   | change_threshold(Few)
+  | save_and_load
 
 test "feeds settle as the model says, however events and writes overlap" (
   moves: List<Move>,
@@ -68,6 +78,7 @@ test "feeds settle as the model says, however events and writes overlap" (
       :begin(reader, size) => rig.begin(shard_of(reader), size)
       :finish(reader, is_confirmed) => rig.finish(shard_of(reader), is_confirmed)
       :change_threshold(followers) => rig.policy.popular_at = followers
+      :save_and_load => rig.save_and_load()
     }
   }
 
