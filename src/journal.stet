@@ -1,0 +1,59 @@
+// The worker's own log, of the events that it has consumed and the slots that it has settled.
+import bytes { Bytes }
+import error
+import server/wal
+import ./community { Policy }
+import ./events { Event }
+import ./feeds { Slot }
+import ./planner { Planner }
+
+// An event keeps the policy that it was consumed under. Replaying it under another could share a
+// post whose copies are already in the store, and nothing would ever remove those.
+pub type Record = snapshot(Planner) | consumed(Event, Policy) | settled(List<Slot>)
+
+Record is Bytes { is_saved = true }
+
+const log_name = "journal"
+
+// Returns the log, and the planner that it describes. While it's open, no other worker can start.
+pub fn open(folder: Path) -> (wal.Writer, Planner) {
+  var planner = Planner.new()
+  log = wal.open("{folder}/{log_name}", log_name, record => replay(edit planner, record))
+  (log, planner)
+}
+
+fn replay(edit planner: Planner, record: [u8]) -> Bool {
+  match take (bytes.try_decode<Record>(record) else return false) {
+    :snapshot(saved) => planner = saved
+    :consumed(event, policy) => {
+      if event.seq - 1 != planner.community.consumed { return false }
+      planner.consume(event, policy)
+    }
+    :settled(slots) => planner.confirm(slots)
+  }
+
+  true
+}
+
+// Make the same change to the planner with no wait in between, or a snapshot could leave it out.
+pub fn add(record: Record) {
+  _ = wal.write(bytes.encode(record)) catch e {
+    fail error.other("can't write to the journal: {e}")
+  }
+}
+
+// Waits until all that has been added would survive a power cut.
+pub fn sync() {
+  if not wal.wait_synced(wal.last_seq()) { fail error.other("can't sync the journal") }
+}
+
+// Syncs the log and replaces it with snapshots, until the task is canceled.
+pub fn maintain(current: concurrent fn() -> Planner) {
+  wal.run_writer(
+    checkpoint => {
+      checkpoint.put(bytes.encode(Record.snapshot(current())))
+      true
+    },
+    record => bytes.try_decode<Record>(record) is not none,
+  )
+}
