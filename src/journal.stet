@@ -5,6 +5,7 @@ import server/wal
 import ./community { Policy }
 import ./events { Event }
 import ./feeds { Slot }
+import ./logs
 import ./planner { Planner }
 
 // An event keeps the policy that it was consumed under. Replaying it under another could share a
@@ -16,9 +17,9 @@ Record is Bytes { is_saved = true }
 const log_name = "journal"
 
 // Returns the log, and the planner that it describes. While it's open, no other worker can start.
-pub fn open(folder: Path) -> (wal.Writer, Planner) {
+pub fn open(root: logs.Root) -> (wal.Writer, Planner) {
   var planner = Planner.new()
-  log = wal.open("{folder}/{log_name}", log_name, record => replay(edit planner, record))
+  log = logs.open(root, log_name, record => replay(edit planner, record))
   (log, planner)
 }
 
@@ -35,16 +36,29 @@ fn replay(edit planner: Planner, record: [u8]) -> Bool {
   true
 }
 
-// Make the same change to the planner with no wait in between, or a snapshot could leave it out.
-pub fn add(record: Record) {
-  _ = wal.write(bytes.encode(record)) catch e {
-    fail error.other("can't write to the journal: {e}")
+// This is a port so that a shard's writer, which has a log of its own, can reach this one too.
+pub port Journal {
+  // Make the same change to the planner with no wait in between, or a snapshot could leave it out.
+  add(record: Record) fails error.Error
+  wait_synced() within forever -> Bool
+}
+
+// It uses the log that `Wal` provides around it.
+pub data OpenJournal {}
+
+pub OpenJournal is Journal {
+  fn add(self, record: Record) fails error.Error {
+    _ = wal.write(bytes.encode(record)) catch e {
+      fail error.other("can't write to the journal: {e}")
+    }
   }
+
+  fn wait_synced(self) -> Journal.wait_synced { :ok(wal.wait_synced(wal.last_seq())) }
 }
 
 // Waits until all that has been added would survive a power cut.
 pub fn sync() {
-  if not wal.wait_synced(wal.last_seq()) { fail error.other("can't sync the journal") }
+  if Journal.wait_synced() is not :ok(true) { fail error.other("can't sync the journal") }
 }
 
 // Syncs the log and replaces it with snapshots, until the task is canceled.

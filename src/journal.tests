@@ -12,11 +12,11 @@ fn follow(seq: Int, reader: Text) -> Record {
 
 // Adds the records to the journal, and returns the planner that it held before.
 fn reopen_and_add(records: [Record]) -> Planner {
-  var (log, planner) = open("store")
-  with wal.Wal = edit log {
+  var (log, planner) = open(logs.Root.at("store"))
+  with wal.Wal = edit log, Journal = OpenJournal {} {
     tasks.cancel_when(
       () => {
-        for record in records { add(record) }
+        for record in records { Journal.add(record) }
         sync()
       },
       () => maintain(() => panic("no snapshot is due")),

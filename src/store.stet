@@ -4,6 +4,7 @@ import error
 import tasks
 import server/wal
 import ./feeds { Chunk, Contents, Feed, Post, Shard, User, Write, shared_shard }
+import ./logs
 
 const writes_per_checkpoint_record = 1000
 
@@ -11,20 +12,18 @@ fn log_name(shard: Shard) -> Text {
   if shard == shared_shard { "shared" } else { "feeds-{shard.zero_pad(2)}" }
 }
 
-fn log_folder(folder: Path, shard: Shard) -> Path { "{folder}/{log_name(shard)}" }
-
 // Opens a shard, and passes `work` a function that returns once a chunk is safely stored in it.
 pub fn with_shard(
-  folder: Path,
+  root: logs.Root,
   shard: Shard,
   work: fn(fn(Chunk) fails error.Error) fails error.Error,
 ) {
-  var log = wal.open(log_folder(folder, shard), log_name(shard), _ => true)
+  var log = logs.open(root, log_name(shard), _ => true)
   with wal.Wal = edit log {
     tasks.cancel_when(
       () => work(chunk => append(chunk)),
       () => wal.run_writer(
-        checkpoint => compact(folder, shard, checkpoint),
+        checkpoint => compact(root.path, shard, checkpoint),
         record => bytes.try_decode<Chunk>(record) is not none,
       ),
     )
@@ -78,21 +77,12 @@ pub fn read_feed(folder: Path, reader: User) -> List<Post> {
 }
 
 fn load(folder: Path, shard: Shard, is_needed: fn(Feed) -> Bool) -> Contents {
-  loop {
-    var contents = Contents {}
-    wal.read(log_folder(folder, shard), log_name(shard), record => {
-      chunk = bytes.try_decode<Chunk>(record) else return false
-      for write in take chunk.writes {
-        if is_needed(write.slot.feed) { contents.apply(write) }
-      }
-
-      true
-    }) catch e {
-      // The worker compacted the shard during the read.
-      if e.cause is :busy and tasks.sleep(10ms) is :woke { continue }
-      fail e
+  logs.read(folder, log_name(shard), Contents {}, (edit contents, record) => {
+    chunk = bytes.try_decode<Chunk>(record) else return false
+    for write in take chunk.writes {
+      if is_needed(write.slot.feed) { contents.apply(write) }
     }
 
-    return contents
-  }
+    true
+  })
 }

@@ -16,7 +16,7 @@ fn remove(feed: Feed, id: Text) -> Write {
 
 // Stores each write as a chunk of its own.
 fn store_all(writes: [Write]) {
-  with_shard(folder, writes[0].slot.feed.shard(), store => {
+  with_shard(logs.Root.at(folder), writes[0].slot.feed.shard(), store => {
     for write in writes { store(Chunk { writes: [write] }) }
   })
 }
@@ -43,7 +43,7 @@ test "a feed has its own copies and the shared posts in its window, in order of 
 test "compacting a shard as it's written keeps every post, and erases deleted text" {
   bob = Feed.home("bob")
   long = "x".repeat(2000)
-  with_shard(folder, bob.shard(), store => {
+  with_shard(logs.Root.at(folder), bob.shard(), store => {
     store(Chunk { writes: [put(bob, "gone", 0, "a secret")] })
     store(Chunk { writes: [remove(bob, "gone")] })
     for batch in 0..30 {

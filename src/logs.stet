@@ -1,0 +1,40 @@
+// What the journal and the store's shards have in common. Each is a write-ahead log, in a folder of
+// its own inside the store's.
+import error
+import io
+import tasks
+import server/wal
+
+// The store's folder. `is_new` is true if it had nothing in it when this run began.
+pub data Root { path: Path, is_new: Bool }
+
+pub fn Root.at(path: Path) -> Root {
+  names = io.list_names(path) catch io.Error { reason: :missing, .. } { [] }
+  Root { path, is_new: names.is_empty() }
+}
+
+pub fn open(root: Root, name: Str, replay: fn([u8]) -> Bool) -> wal.Writer {
+  folder: Path = "{root.path}/{name}"
+
+  // A writer warns if it had to create its log, which is only news in an existing store.
+  if root.is_new { _ = wal.open(folder, name, _ => true) }
+  wal.open(folder, name, replay)
+}
+
+// Replays a log over a copy of `empty`, even while a worker is writing it.
+pub fn read<T: Copy>(root: Path, name: Str, empty: T, replay: fn(edit T, [u8]) -> Bool) -> T {
+  loop {
+    var state = copy empty
+    wal.read("{root}/{name}", name, record => replay(edit state, record)) catch e {
+      // The worker compacted the log during the read.
+      if e.cause is :busy and tasks.sleep(10ms) is :woke { continue }
+      if e.cause is :missing {
+        fail error.other("there's no feed store at {root.display()}")
+      }
+
+      fail e
+    }
+
+    return state
+  }
+}

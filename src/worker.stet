@@ -1,0 +1,149 @@
+// The worker. One task consumes events, while a task for each shard writes that shard's chunks.
+import error
+import io
+import tasks
+import server/wal
+import ./community { Policy }
+import ./events { Event }
+import ./feeds { Chunk, Shard, Slot, shard_count }
+import ./journal { Journal, OpenJournal }
+import ./logs
+import ./planner { Planner }
+import ./store
+
+pub data Settings {
+  root: logs.Root,
+  input: Path?,  // None stands for standard input.
+  policy: Policy,
+  chunk_size: Size,
+  // Events wait in the input while this many slots are waiting, which bounds the worker's memory.
+  max_backlog: Int = 1_000_000,
+}
+
+pub data Summary { consumed: Int, repeats: Int, input_problem: Text? }
+
+// A file's lines never have to be waited for, so the writers get a turn after this many.
+const lines_per_turn = 256
+
+const changed = tasks.Notify.new()
+
+type State { planner: Planner, has_input_ended: Bool = false }
+
+shared port Work = State {
+  consumed,
+  backlog_size,
+  consume,
+  end_input,
+  next_task,
+  confirm,
+  snapshot,
+}
+
+type WriterTask = write(Chunk) | stop
+
+fn State.consumed(self) -> Int { @planner.community.consumed }
+
+fn State.backlog_size(self) -> Int { @planner.backlog.size }
+
+fn State.snapshot(self) -> Planner { @planner }
+
+fn State.consume(edit self, event: Event, policy: Policy) {
+  @planner.consume(event, policy)
+  changed.wake_all()
+}
+
+fn State.end_input(edit self) {
+  @has_input_ended = true
+  changed.wake_all()
+}
+
+// Returns none if the shard's writer has to wait.
+fn State.next_task(self, shard: Shard, chunk_size: Size) -> WriterTask? {
+  writes = @planner.next_chunk(shard, chunk_size)
+  if not writes.is_empty() { return :write(Chunk { writes }) }
+  if @has_input_ended { :stop } else { none }
+}
+
+// Returns the slots that the chunk has settled.
+fn State.confirm(edit self, chunk: Chunk) -> List<Slot> {
+  settled = @planner.settled_by(chunk.writes)
+  @planner.confirm(settled)
+  changed.wake_all()
+  settled
+}
+
+// Runs until the input has ended and every feed is right. If this fails, no work is lost, since the
+// next run carries on from the journal.
+pub fn run(settings: Settings) -> Summary {
+  var (log, planner) = journal.open(settings.root)
+  with wal.Wal = edit log, Journal = OpenJournal {}, Work = State { planner } {
+    tasks.cancel_when(() => work(settings), () => journal.maintain(() => Work.snapshot()))
+  }
+}
+
+fn work(settings: Settings) -> Summary {
+  ((repeats, input_problem), _) = tasks.all(
+    () => consume_input(settings),
+    () => tasks.each_index(shard_count, shard => write_shard(settings, shard)),
+  )
+
+  journal.sync()
+  Summary { consumed: Work.consumed(), repeats, input_problem }
+}
+
+type BadInput { message: Text }
+
+// Returns how many events had been consumed before, and why it stopped short, if it did. It never
+// skips a bad or missing event, which might be a deletion or a block.
+fn consume_input(settings: Settings) -> (Int, Text?) {
+  var repeats = 0, problem: Text? = none
+  consume_lines(settings, edit repeats) catch failure {
+    problem = match failure {
+      BadInput(bad) => bad.message
+      io.Error(e) => "{e.unquoted()}"
+      error.Error(e) => fail e
+    }
+  }
+
+  Work.end_input()
+  (repeats, problem)
+}
+
+fn consume_lines(settings: Settings, edit repeats: Int) {
+  var input = io.reader_or_stdin(settings.input), line_number = 0
+  while input.read_line() is some(line) {
+    line_number += 1
+    if line_number % lines_per_turn == 0 and not tasks.yield_now() { return }
+    if line.trim().is_empty() { continue }
+
+    event = events.parse(line) catch e { fail BadInput { message: "line {line_number}: {e}" } }
+    expected = Work.consumed() + 1
+    if event.seq < expected {
+      repeats += 1
+    } else if event.seq > expected {
+      fail BadInput {
+        message: "line {line_number}: expected event {expected}, but got {event.seq}",
+      }
+    } else {
+      if not changed.wait_until(forever, () => Work.backlog_size() < settings.max_backlog) {
+        return
+      }
+
+      Journal.add(:consumed(event, settings.policy))
+      Work.consume(event, settings.policy)
+    }
+  }
+}
+
+fn write_shard(settings: Settings, shard: Shard) {
+  store.with_shard(settings.root, shard, store_chunk => {
+    while changed.wait_for_item(() => Work.next_task(shard, settings.chunk_size))
+        is :ok(:write(chunk)) {
+      // The store mustn't get ahead of the journal. After a power cut it could hold a post that the
+      // worker had forgotten, and so could never delete.
+      journal.sync()
+      store_chunk(chunk)
+      Journal.add(:settled(Work.confirm(chunk)))
+    }
+  })
+}
