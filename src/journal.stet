@@ -23,6 +23,9 @@ pub fn open(root: logs.Root) -> (wal.Writer, Planner) {
   (log, planner)
 }
 
+// This may be called while a worker is running.
+pub fn read(folder: Path) -> Planner { logs.read(folder, log_name, Planner.new(), replay) }
+
 fn replay(edit planner: Planner, record: [u8]) -> Bool {
   match take (bytes.try_decode<Record>(record) else return false) {
     :snapshot(saved) => planner = saved

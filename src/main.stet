@@ -1,19 +1,24 @@
 // fanout run STORE [EVENTS]
 // fanout feed STORE READER
+// fanout status STORE
 import cli
 import io
 import json { Json }
+import sockets
 import system
 import ./community { Policy }
 import ./feeds { User }
+import ./journal
 import ./logs
+import ./progress
 import ./store
 import ./worker
 
 // Copies posts into followers' feeds.
 type Command =
-  | run(Run)    // consume events, and write the feeds
-  | feed(Feed)  // print a reader's feed, newest first
+  | run(Run)        // consume events, and write the feeds
+  | feed(Feed)      // print a reader's feed, newest first
+  | status(Status)  // print the latest event's number, and the unfinished work
 
 type Positive = Size where it >= 1
 
@@ -26,8 +31,10 @@ data Run {
 }
 
 data Feed { store: cli.File, reader: User }
+data Status { store: cli.File }
 
 Command is cli.Cli
+Status is cli.Cli { store as "STORE" }
 Run is cli.Cli { store as "STORE", events as "EVENTS" }
 Feed is cli.Cli { store as "STORE", reader as "READER" }
 
@@ -52,12 +59,26 @@ fn run(options: Run) -> u8 {
     chunk_size: options.chunk,
   }
 
+  (exit_code, received) =
+    sockets.until_signal([:int, :term, :hup], forever, () => run_worker(settings))
+  if exit_code == 0 and received is some(signal) { Signals.exit_with_signal(signal) }
+  exit_code
+}
+
+fn run_worker(settings: worker.Settings) -> u8 {
   summary = worker.run(settings) catch e { return report(:store, e.operator_message()) }
   if summary.repeats > 0 {
     Log.line("fanout: skipped {summary.repeats} of the events, as repeats")
   }
 
-  Log.line("fanout: settled after event {summary.consumed}")
+  if summary.unfinished == 0 {
+    Log.line("fanout: settled after event {summary.consumed}")
+  } else {
+    Log.line(
+      "fanout: drained after event {summary.consumed}, with {summary.unfinished} writes to go"
+    )
+  }
+
   if summary.input_problem is some(problem) { report(:input, problem) } else { 0 }
 }
 
@@ -84,9 +105,22 @@ fn print_feed(options: Feed) -> u8 {
   0
 }
 
+fn print_status(options: Status) -> u8 {
+  planner = journal.read(options.store.path()) catch e {
+    return report(:store, e.operator_message())
+  }
+
+  io.with_stdout(add => add("{json.encode(progress.of(planner))}\n")) catch e {
+    return report(:output, "the output is incomplete: {e}")
+  }
+
+  0
+}
+
 fn main() -> u8 {
   match cli.read<Command>("fanout") catch e { return cli.report(e) } {
     :run(options) => run(options)
     :feed(options) => print_feed(options)
+    :status(options) => print_status(options)
   }
 }

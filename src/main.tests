@@ -1,4 +1,5 @@
 // These tests run the real main on a simulated machine.
+import sim
 import server/scenarios { CommandResult, becomes_true, run_command, start_command }
 import ./model { Few, Model, Person, Step }
 
@@ -118,5 +119,86 @@ test "wrong command lines are refused" with scenarios {
     for arguments in ["", "run", "feed store", "run store --chunk 0", "run store --backfill -1"] {
       expect run_command(arguments).exit_code == 2
     }
+  })
+}
+
+// Returns 64 readers' follows of Ann, and then her post p, as events 1 to 65. Each reader is more
+// recently active than the one before.
+fn post_to_crowd() -> Text {
+  var text = ""
+  for seq in 1..=64 {
+    text.add("\{\"seq\":{seq},\"type\":\"follow\",\"reader\":\"r{seq}\",\"author\":\"ann\"}\n")
+  }
+
+  text + lines([:post(:p, :ann, 1)], first: 65)
+}
+
+fn readers_with_post() -> List<Int> {
+  List.filled_by(64, i => i + 1).filter(n => ids("r{n}") == "p")
+}
+
+fn status() -> Text { run_command("status store").stdout.trim() }
+
+// Sends the worker SIGTERM while p is spreading, and returns the readers that it had reached.
+fn drain_midway() -> List<Int> {
+  sim.set_max_delay(0ms)
+  running = start_command("run store --chunk 1")
+  scenarios.wait(1s)
+  scenarios.set_disk_fault(:slow(100ms))
+  running.type_text(post_to_crowd())
+  scenarios.wait(300ms)
+  running.signal(:term)
+  expect running.wait_for_exit(1m) == 143
+  scenarios.set_disk_fault(:ok)
+
+  reached = readers_with_post()
+  expect 0 < reached.size < 64
+  expect running.stderr()
+    == "fanout: drained after event 65, with {64 - reached.size} writes to go\n"
+  reached
+}
+
+test "draining saves just how far a post has spread, and the next run finishes it" with scenarios {
+  with_tool(() => {
+    left = 64 - drain_midway().size
+    scenarios.power_loss()
+    expect status()
+      == `{"consumed":65,"unfinished":[{"kind":"post","id":"p","feeds_left":` + "{left}}]}"
+
+    expect run_command("run store").exit_code == 0
+    expect readers_with_post().size == 64
+    expect status() == `{"consumed":65,"unfinished":[]}`
+  })
+}
+
+test "each shard serves its recently active readers first" with scenarios {
+  with_tool(() => {
+    reached = drain_midway()
+    for n in reached {
+      for later in n + 1..=64 {
+        if feeds.Feed.home("r{later}").shard() == feeds.Feed.home("r{n}").shard() {
+          expect reached.has(later)
+        }
+      }
+    }
+  })
+}
+
+test "a deletion chases a post that an earlier run left half spread" with scenarios {
+  with_tool(() => {
+    _ = drain_midway()
+    expect run_command("run store", input: lines([:delete(:p)], first: 66)).exit_code == 0
+    expect readers_with_post().is_empty()
+  })
+}
+
+test "an idle worker stops at a signal, and drops a line that it had only part of" with scenarios {
+  with_tool(() => {
+    running = start_command("run store")
+    running.type_text(lines(first_post) + `{"seq":3,"ty`)
+    scenarios.wait(1s)
+    running.signal(:int)
+    expect running.wait_for_exit(1s) == 130
+    expect running.stderr() == "fanout: settled after event 2\n"
   })
 }

@@ -20,24 +20,16 @@ pub data Settings {
   max_backlog: Int = 1_000_000,
 }
 
-pub data Summary { consumed: Int, repeats: Int, input_problem: Text? }
+pub data Summary { consumed: Int, unfinished: Int, repeats: Int, input_problem: Text? }
 
 // A file's lines never have to be waited for, so the writers get a turn after this many.
 const lines_per_turn = 256
 
 const changed = tasks.Notify.new()
 
-type State { planner: Planner, has_input_ended: Bool = false }
+type State { planner: Planner, is_stopping: Bool = false }
 
-shared port Work = State {
-  consumed,
-  backlog_size,
-  consume,
-  end_input,
-  next_task,
-  confirm,
-  snapshot,
-}
+shared port Work = State { consumed, backlog_size, consume, stop, next_task, confirm, snapshot }
 
 type WriterTask = write(Chunk) | stop
 
@@ -52,16 +44,16 @@ fn State.consume(edit self, event: Event, policy: Policy) {
   changed.wake_all()
 }
 
-fn State.end_input(edit self) {
-  @has_input_ended = true
+fn State.stop(edit self) {
+  @is_stopping = true
   changed.wake_all()
 }
 
 // Returns none if the shard's writer has to wait.
 fn State.next_task(self, shard: Shard, chunk_size: Size) -> WriterTask? {
+  if @is_stopping { return :stop }
   writes = @planner.next_chunk(shard, chunk_size)
-  if not writes.is_empty() { return :write(Chunk { writes }) }
-  if @has_input_ended { :stop } else { none }
+  if writes.is_empty() { none } else { :write(Chunk { writes }) }
 }
 
 // Returns the slots that the chunk has settled.
@@ -72,40 +64,41 @@ fn State.confirm(edit self, chunk: Chunk) -> List<Slot> {
   settled
 }
 
-// Runs until the input has ended and every feed is right. If this fails, no work is lost, since the
-// next run carries on from the journal.
+// Runs until the input has ended and every feed is right. If the task is canceled first, it drains:
+// it takes no more events, finishes the chunks that are under way, and saves what's left to do.
+// Even if it fails, no work is lost, since the next run carries on from the journal.
 pub fn run(settings: Settings) -> Summary {
   var (log, planner) = journal.open(settings.root)
   with wal.Wal = edit log, Journal = OpenJournal {}, Work = State { planner } {
-    tasks.cancel_when(() => work(settings), () => journal.maintain(() => Work.snapshot()))
+    ((repeats, input_problem), _) = tasks.all(
+      () => run_intake(settings),
+      // A cancel mustn't cut a chunk short, so it's the intake that stops the writers.
+      () => tasks.uncanceled(forever, () => run_writers(settings)),
+    )
+
+    Summary { consumed: Work.consumed(), unfinished: Work.backlog_size(), repeats, input_problem }
   }
-}
-
-fn work(settings: Settings) -> Summary {
-  ((repeats, input_problem), _) = tasks.all(
-    () => consume_input(settings),
-    () => tasks.each_index(shard_count, shard => write_shard(settings, shard)),
-  )
-
-  journal.sync()
-  Summary { consumed: Work.consumed(), repeats, input_problem }
 }
 
 type BadInput { message: Text }
 
-// Returns how many events had been consumed before, and why it stopped short, if it did. It never
-// skips a bad or missing event, which might be a deletion or a block.
-fn consume_input(settings: Settings) -> (Int, Text?) {
+// The writers stop when this is dropped.
+unique type Intake {} cleanup Work.stop()
+
+// Returns how many events were repeats, and what was wrong with the input, if anything. It never
+// goes past a bad or missing event, which might be a deletion or a block.
+fn run_intake(settings: Settings) -> (Int, Text?) {
+  _intake = Intake {}
   var repeats = 0, problem: Text? = none
   consume_lines(settings, edit repeats) catch failure {
     problem = match failure {
       BadInput(bad) => bad.message
-      io.Error(e) => "{e.unquoted()}"
+      io.Error(e) => if e.reason is :canceled { none } else { "{e.unquoted()}" }
       error.Error(e) => fail e
     }
   }
 
-  Work.end_input()
+  _ = changed.wait_until(forever, () => Work.backlog_size() == 0)
   (repeats, problem)
 }
 
@@ -133,6 +126,16 @@ fn consume_lines(settings: Settings, edit repeats: Int) {
       Work.consume(event, settings.policy)
     }
   }
+}
+
+fn run_writers(settings: Settings) {
+  tasks.cancel_when(
+    () => {
+      tasks.each_index(shard_count, shard => write_shard(settings, shard))
+      journal.sync()
+    },
+    () => journal.maintain(() => Work.snapshot()),
+  )
 }
 
 fn write_shard(settings: Settings, shard: Shard) {
