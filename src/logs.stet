@@ -16,6 +16,11 @@ pub fn Root.at(path: Path) -> Root {
 pub fn open(root: Root, name: Str, replay: fn([u8]) -> Bool) -> wal.Writer {
   folder: Path = "{root.path}/{name}"
 
+  // This syncs the folders' names, which a run that was killed may have left undone.
+  for each in [root.path, folder] {
+    io.make_folders(each) catch e { fail error.other("{e}") }
+  }
+
   // A writer warns if it had to create its log, which is only news in an existing store.
   if root.is_new { _ = wal.open(folder, name, _ => true) }
   wal.open(folder, name, replay)

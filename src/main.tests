@@ -202,3 +202,100 @@ test "an idle worker stops at a signal, and drops a line that it had only part o
     expect running.stderr() == "fanout: settled after event 2\n"
   })
 }
+
+// Ann crosses a threshold of 2 on the way.
+const before_faults: List<Step> = [
+  :follow(:bob, :ann),
+  :post(:p, :ann, 2),
+  :post(:q, :ann, 3),
+  :follow(:ann, :bob),
+]
+
+const during_faults: List<Step> = [
+  :post(:r, :ann, 1),
+  :follow(:cy, :ann),
+  :post(:s, :ann, 0),
+  :delete(:p),
+  :revise(:q, 2),
+  :post(:t, :bob, 1),
+]
+
+// Runs the worker under a fault, settles what it's left with, and returns the steps it consumed.
+fn run_with_faults() -> List<Step> {
+  command = "run store --popular 2 --chunk 2"
+  expect run_command(command, input: lines(before_faults)).exit_code == 0
+  steps = before_faults + during_faults
+  result = simulate(() => run_command(command, input: lines(steps)))
+  scenarios.power_loss()
+  if result.exit_code == 0 { expect_feeds_of(steps) }
+
+  // The threshold changes, to show that it doesn't matter to the events that are replayed.
+  expect run_command("run store --popular 1").exit_code == 0
+  consumed = json.parse(status()).at("consumed").int()
+  expect consumed >= before_faults.size
+  copy steps[..consumed]
+}
+
+test "whatever fails, the feeds settle to just the events that were consumed" with scenarios {
+  with_tool(() => expect_feeds_of(run_with_faults()))
+}
+
+test "whatever fails, later deletions and blocks catch every copy" with scenarios {
+  with_tool(() => {
+    steps = run_with_faults() + [:delete(:r), :delete(:t), :block(:bob, :ann)]
+    expect run_command("run store", input: lines(steps)).exit_code == 0
+    expect_feeds_of(steps)
+  })
+}
+
+test "whatever fails in a new store's first run, the next one finishes the work" with scenarios {
+  with_tool(() => {
+    _ = simulate(() => run_command("run store", input: lines(first_post)))
+    expect run_command("run store", input: lines(first_post)).exit_code == 0
+    expect_feeds_of(first_post)
+  })
+}
+
+test "a store whose first run was killed survives a power cut after its second" with scenarios {
+  with_tool(() => {
+    faults = "crash(Disk.sync_yielding, 2), power_loss(end_of_command, 1)"
+    _ = simulate(replay: faults, () => run_command("run store", input: lines(first_post)))
+    expect run_command("run store", input: lines(first_post)).exit_code == 0
+    expect_feeds_of(first_post)
+  })
+}
+
+test "a full disk stops the worker with an error, and loses nothing" with scenarios {
+  with_tool(() => {
+    running = start_command("run store")
+    scenarios.wait(1s)
+    scenarios.set_disk_fault(:full)
+    running.type_text(lines(first_post))
+    expect running.wait_for_exit(1m) == 3
+    expect running.stderr().ends_with("fanout: can't write to the journal: the disk is full\n")
+
+    scenarios.set_disk_fault(:ok)
+    expect run_command("run store", input: lines(first_post)).exit_code == 0
+    expect_feeds_of(first_post)
+  })
+}
+
+test "a running worker erases deleted text from the disk, and restarts from its snapshot"
+    with scenarios {
+  with_tool(() => {
+    steps = first_post + [:revise(:p, 3), :post(:q, :ann, 2), :delete(:p)]
+    running = start_command("run store")
+    running.type_text(lines(steps[..4]))
+    scenarios.wait(1s)
+    running.type_text(lines(steps))
+    scenarios.wait(1s)
+    expect scenarios.count_files_containing("version 3") == 2
+    scenarios.wait(2h)
+    expect scenarios.count_files_containing("version 3") == 0
+
+    running.signal(:kill)
+    all_steps = steps + [:follow(:cy, :ann), :post(:p, :ann, 1)]
+    expect run_command("run store", input: lines(all_steps)).exit_code == 0
+    expect_feeds_of(all_steps)
+  })
+}

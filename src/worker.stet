@@ -68,7 +68,7 @@ fn State.confirm(edit self, chunk: Chunk) -> List<Slot> {
 // it takes no more events, finishes the chunks that are under way, and saves what's left to do.
 // Even if it fails, no work is lost, since the next run carries on from the journal.
 pub fn run(settings: Settings) -> Summary {
-  var (log, planner) = journal.open(settings.root)
+  var (log, planner) = tasks.uncanceled(forever, () => journal.open(settings.root))
   with wal.Wal = edit log, Journal = OpenJournal {}, Work = State { planner } {
     ((repeats, input_problem), _) = tasks.all(
       () => run_intake(settings),
