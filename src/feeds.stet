@@ -74,6 +74,9 @@ pub fn Contents.apply(edit self, take write: Write) {
 
 // Returns what a reader sees: the copies in their home feed, and the posts that its links lead to.
 pub fn Contents.view(self, reader: User) -> List<Post> {
+  claim every i in 1..result.size { result[i - 1].at >= result[i].at }
+  claim every post in result { result.count(shown => shown.id == post.id) == 1 }
+
   var found = List<Post>()
   for slot, content in @slots {
     if content is :post(post) and @is_shown(reader, slot.feed, post) { found.push(post) }

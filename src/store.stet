@@ -12,25 +12,23 @@ fn log_name(shard: Shard) -> Text {
   if shard == shared_shard { "shared" } else { "feeds-{shard.zero_pad(2)}" }
 }
 
-// Opens a shard, and passes `work` a function that returns once a chunk is safely stored in it.
-pub fn with_shard(
-  root: logs.Root,
-  shard: Shard,
-  work: fn(fn(Chunk) fails error.Error) fails error.Error,
-) {
-  var log = logs.open(root, log_name(shard), _ => true)
-  with wal.Wal = edit log {
-    tasks.cancel_when(
-      () => work(chunk => append(chunk)),
-      () => wal.run_writer(
-        checkpoint => compact(root.path, shard, checkpoint),
-        record => bytes.try_decode<Chunk>(record) is not none,
-      ),
-    )
-  }
+// Provide `Wal` with the result, to call `append` and `maintain`.
+pub fn open(root: logs.Root, shard: Shard) -> wal.Writer {
+  logs.open(root, log_name(shard), _ => true)
 }
 
-fn append(chunk: Chunk) {
+// Syncs and compacts the shard's log, until the task is canceled.
+pub fn maintain(folder: Path, shard: Shard) {
+  wal.run_writer(
+    checkpoint => compact(folder, shard, checkpoint),
+    record => bytes.try_decode<Chunk>(record) is not none,
+  )
+}
+
+// Returns once the chunk would survive a power cut.
+pub fn append(chunk: Chunk) {
+  claim if succeeds { wal.wait_synced returned true }
+
   number = wal.write(bytes.encode(chunk)) catch e {
     fail error.other("can't write to the feeds: {e}")
   }

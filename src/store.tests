@@ -1,4 +1,5 @@
 import system { FakeDisk }
+import tasks
 import ./feeds { Slot, Window }
 
 with Fs, Disk, FileInfo, FileControl = FakeDisk.new()
@@ -14,9 +15,16 @@ fn remove(feed: Feed, id: Text) -> Write {
   Write { slot: Slot { feed, item: :post(id) }, content: none }
 }
 
+fn with_shard(shard: Shard, work: fn(fn(Chunk) fails error.Error) fails error.Error) {
+  var log = open(logs.Root.at(folder), shard)
+  with wal.Wal = edit log {
+    tasks.cancel_when(() => work(append), () => maintain(folder, shard))
+  }
+}
+
 // Stores each write as a chunk of its own.
 fn store_all(writes: [Write]) {
-  with_shard(logs.Root.at(folder), writes[0].slot.feed.shard(), store => {
+  with_shard(writes[0].slot.feed.shard(), store => {
     for write in writes { store(Chunk { writes: [write] }) }
   })
 }
@@ -43,7 +51,7 @@ test "a feed has its own copies and the shared posts in its window, in order of 
 test "compacting a shard as it's written keeps every post, and erases deleted text" {
   bob = Feed.home("bob")
   long = "x".repeat(2000)
-  with_shard(logs.Root.at(folder), bob.shard(), store => {
+  with_shard(bob.shard(), store => {
     store(Chunk { writes: [put(bob, "gone", 0, "a secret")] })
     store(Chunk { writes: [remove(bob, "gone")] })
     for batch in 0..30 {

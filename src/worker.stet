@@ -139,14 +139,26 @@ fn run_writers(settings: Settings) {
 }
 
 fn write_shard(settings: Settings, shard: Shard) {
-  store.with_shard(settings.root, shard, store_chunk => {
-    while changed.wait_for_item(() => Work.next_task(shard, settings.chunk_size))
-        is :ok(:write(chunk)) {
-      // The store mustn't get ahead of the journal. After a power cut it could hold a post that the
-      // worker had forgotten, and so could never delete.
-      journal.sync()
-      store_chunk(chunk)
-      Journal.add(:settled(Work.confirm(chunk)))
-    }
-  })
+  var log = store.open(settings.root, shard)
+  with wal.Wal = edit log {
+    tasks.cancel_when(
+      () => while next_task(shard, settings.chunk_size) is :ok(:write(chunk)) { deliver(chunk) },
+      () => store.maintain(settings.root.path, shard),
+    )
+  }
+}
+
+fn next_task(shard: Shard, chunk_size: Size) -> tasks.Next<WriterTask> {
+  changed.wait_for_item(() => Work.next_task(shard, chunk_size))
+}
+
+fn deliver(chunk: Chunk) {
+  // The store mustn't get ahead of the journal. After a power cut it could hold a post that the
+  // worker had forgotten, and so could never delete.
+  claim before store.append(_) { Journal.wait_synced returned :ok(true) }
+  claim before Work.confirm(confirmed) { store.append(confirmed) returned _ }
+
+  journal.sync()
+  store.append(chunk)
+  Journal.add(:settled(Work.confirm(chunk)))
 }
