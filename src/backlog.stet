@@ -83,11 +83,11 @@ pub fn Backlog.note_activity(edit self, user: User, seq: Int) {
 
 // Returns up to `count` of the shard's slots, those of the most recently active readers first.
 // They stay in the backlog.
-pub fn Backlog.first(self, shard: Shard, count: Size) -> List<Slot> {
+pub fn Backlog.first(self, shard: Shard, count: Int) -> List<Slot> {
   var slots = List<Slot>()
   for entry in @queues[shard].iter() {
     for item in @waiting[entry.value] {
-      if slots.size == count { return slots }
+      if slots.size >= count { return slots }
       slots.push(Slot { feed: entry.value, item })
     }
   }

@@ -56,6 +56,13 @@ pub data Slot { feed: Feed, item: Item }
 // Fills a slot, or empties it if there's no content.
 pub data Write { slot: Slot, content: Content? }
 
+pub fn Write.text_size(self) -> Size {
+  if @content is some(:post(post)) { post.text.size } else { 0 }
+}
+
+// A chunk ends once it has this much text, so that copies of a long post don't fill the memory.
+pub const chunk_text_size = 1 << 20
+
 // Writes that go to one shard together.
 pub data Chunk { writes: List<Write> }
 

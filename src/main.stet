@@ -20,7 +20,7 @@ type Command =
   | feed(Feed)      // print a reader's feed, newest first
   | status(Status)  // print the latest event's number, and the unfinished work
 
-type Positive = Size where it >= 1
+type Positive = Int where it >= 1
 
 data Run {
   store: cli.File,             // the folder that holds the feeds, which is created if it's missing

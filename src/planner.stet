@@ -7,7 +7,7 @@ import bytes { Bytes }
 import ./backlog { Backlog }
 import ./community { Community, Policy }
 import ./events { Event }
-import ./feeds { Shard, Slot, Write }
+import ./feeds { Shard, Slot, Write, chunk_text_size }
 
 pub type Planner { pub readonly community: Community, pub readonly backlog: Backlog }
 
@@ -29,10 +29,18 @@ pub fn Planner.consume(edit self, event: Event, policy: Policy) {
 }
 
 // Returns the shard's next writes. Their slots stay in the backlog until they're confirmed.
-pub fn Planner.next_chunk(self, shard: Shard, size: Size) -> List<Write> {
+pub fn Planner.next_chunk(self, shard: Shard, size: Int) -> List<Write> {
   claim every write in result { write.content == @community.wanted(write.slot) }
 
-  @backlog.first(shard, size).map(slot => Write { slot, content: @community.wanted(slot) })
+  var writes = List<Write>(), text_size = 0
+  for slot in @backlog.first(shard, size) {
+    write = Write { slot, content: @community.wanted(slot) }
+    text_size += write.text_size()
+    writes.push(write)
+    if text_size >= chunk_text_size { break }
+  }
+
+  writes
 }
 
 // Returns the slots that a stored chunk has put right. That leaves out any that an edit, a deletion

@@ -122,3 +122,13 @@ test "a post is seen once when its author becomes popular while it's spreading" 
   expect Person.all.all(reader => rig.ids(reader) == "q p")
   expect rig.store.slots.count((slot, _) => slot.item == :post("q")) == 1
 }
+
+test "a chunk of long posts is cut short, but never to nothing" {
+  var rig = half_spread()
+  rig.consume([:post(:q, :ann, 2), :post(:r, :ann, 3)])
+  expect rig.planner.next_chunk(shard_of(:bob), 9).size == 3
+
+  revision = events.Revision { id: "p", text: "x".repeat(2 * chunk_text_size) }
+  rig.planner.consume(Event { seq: rig.model.seq + 1, action: :revise(revision) }, rig.policy)
+  expect rig.planner.next_chunk(shard_of(:bob), 9).size == 1
+}

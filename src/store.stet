@@ -3,7 +3,7 @@ import bytes
 import error
 import tasks
 import server/wal
-import ./feeds { Chunk, Contents, Feed, Post, Shard, User, Write, shared_shard }
+import ./feeds { Chunk, Contents, Feed, Post, Shard, User, Write, chunk_text_size, shared_shard }
 import ./logs
 
 const writes_per_checkpoint_record = 1000
@@ -45,12 +45,15 @@ fn compact(folder: Path, shard: Shard, checkpoint: wal.Checkpoint) -> Bool {
     return false
   }
 
-  var chunk = Chunk { writes: [] }
+  var chunk = Chunk { writes: [] }, text_size = 0
   for slot, content in contents.slots {
-    chunk.writes.push(Write { slot, content })
-    if chunk.writes.size == writes_per_checkpoint_record {
+    write = Write { slot, content }
+    text_size += write.text_size()
+    chunk.writes.push(write)
+    if chunk.writes.size == writes_per_checkpoint_record or text_size >= chunk_text_size {
       checkpoint.put(bytes.encode(chunk))
       chunk.writes.clear()
+      text_size = 0
     }
   }
 

@@ -15,7 +15,7 @@ pub data Settings {
   root: logs.Root,
   input: Path?,  // None stands for standard input.
   policy: Policy,
-  chunk_size: Size,
+  chunk_size: Int,
   // Events wait in the input while this many slots are waiting, which bounds the worker's memory.
   max_backlog: Int = 1_000_000,
 }
@@ -50,7 +50,7 @@ fn State.stop(edit self) {
 }
 
 // Returns none if the shard's writer has to wait.
-fn State.next_task(self, shard: Shard, chunk_size: Size) -> WriterTask? {
+fn State.next_task(self, shard: Shard, chunk_size: Int) -> WriterTask? {
   if @is_stopping { return :stop }
   writes = @planner.next_chunk(shard, chunk_size)
   if writes.is_empty() { none } else { :write(Chunk { writes }) }
@@ -148,7 +148,7 @@ fn write_shard(settings: Settings, shard: Shard) {
   }
 }
 
-fn next_task(shard: Shard, chunk_size: Size) -> tasks.Next<WriterTask> {
+fn next_task(shard: Shard, chunk_size: Int) -> tasks.Next<WriterTask> {
   changed.wait_for_item(() => Work.next_task(shard, chunk_size))
 }
 
