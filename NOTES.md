@@ -12,4 +12,21 @@
 4. I see each post once, even if its author crossed the popularity threshold midway.
 5. My feed is in order of posting time, whatever order the writes finished in.
 6. Stopping the worker loses nothing. The next run carries on from where each post had got to.
-7. If I was active more recently than another reader, I don't wait behind them.
+7. My feed's writes don't queue behind those of a reader who was active less recently.
+
+## Other rules
+- A block ends the reader's follow. A follow is ignored while the block lasts, and lifting the block doesn't bring the follow back.
+- An unfollow takes all of that author's posts out of the feed. Following again brings in only the recent ones.
+- A repeated follow changes nothing. Authors see their own posts only if they follow themselves.
+- A post that arrives after a follow reaches that follower, even if it's dated earlier.
+- An edit doesn't move a post. Of two posts with the same time, the one from the later event is shown first.
+- A post's id is used once. A later post with that id is ignored, even if the first that was heard of it was its deletion. An edit of an unknown or deleted post is ignored too.
+- Ids and names are compared exactly, and can't be empty. Blank lines and unknown fields are skipped.
+- An event whose `seq` has been consumed is skipped, whatever it says.
+- A user counts as active at each of their posts, follows, unfollows, blocks, unblocks and visits, in the order of those events. Each shard serves its own readers in that order, side by side with the others.
+- Whether a post is copied or shared is settled when it arrives, so an author who falls below the threshold has new posts copied again. Readers see no difference.
+- Changing `--popular` or `--backfill` affects only later events.
+- While a million writes are waiting, the worker takes no more events, not even deletions. A chunk ends early once it has a megabyte of text.
+- A deleted post's text stays in the store's files, where no command shows it, until they're compacted. That happens as they grow, or about an hour later if the worker keeps running.
+- Feeds are never trimmed.
+- If part of a store is removed by hand, the worker warns and carries on, and doesn't rebuild it. Consume the events again into a new store.
