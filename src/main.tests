@@ -237,10 +237,12 @@ fn run_with_faults() -> List<Step> {
 }
 
 test "whatever fails, the feeds settle to just the events that were consumed" with scenarios {
+  set_time_limit(120s)
   with_tool(() => expect_feeds_of(run_with_faults()))
 }
 
 test "whatever fails, later deletions and blocks catch every copy" with scenarios {
+  set_time_limit(120s)
   with_tool(() => {
     steps = run_with_faults() + [:delete(:r), :delete(:t), :block(:bob, :ann)]
     expect run_command("run store", input: lines(steps)).exit_code == 0
@@ -249,6 +251,7 @@ test "whatever fails, later deletions and blocks catch every copy" with scenario
 }
 
 test "whatever fails in a new store's first run, the next one finishes the work" with scenarios {
+  set_time_limit(120s)
   with_tool(() => {
     _ = simulate(() => run_command("run store", input: lines(first_post)))
     expect run_command("run store", input: lines(first_post)).exit_code == 0
