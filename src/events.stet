@@ -31,9 +31,31 @@ pub Action is Json {
 
 data Line is Json { seq: Seq, action: format.Flat<Action> }
 
-pub fn parse(line: [u8]) -> Event {
+fn parse(line: [u8]) -> Event {
   Line { seq, action } = json.decode<Line>(line)
   Event { seq, action: action.value }
+}
+
+data Numbered is Json { seq: Seq }
+
+fn seq_of(line: [u8]) -> Seq? { json.try_decode<Numbered>(line.utf8_lossy())?.seq }
+
+pub data Refusal { reason: Text }
+
+// Returns the event that follows the first `consumed`, or none if the line repeats one of those.
+// A repeat is known by its number alone, so the rest of it needn't make sense.
+pub fn read_next(line: [u8], consumed: Int) -> Event? {
+  claim (succeeds and result is none) == (seq_of(line) is some(seq) and seq <= consumed)
+  claim if succeeds and result is some(event) { event.seq == consumed + 1 }
+
+  if seq_of(line) is some(seq) and seq <= consumed { return none }
+
+  event = parse(line) catch e { fail Refusal { reason: "{e}" } }
+  if event.seq - 1 != consumed {
+    fail Refusal { reason: "expected event {consumed + 1}, but got {event.seq}" }
+  }
+
+  event
 }
 
 // Returns the user whom the event shows to be active, if it names one.

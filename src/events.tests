@@ -35,3 +35,32 @@ test "a bad event is refused with the reason" {
     == `"at": must be a date and time, such as 2026-01-02T03:04:05Z`
   expect problem(`{"seq":1,"type":"visit","rea`) == "must be JSON, but ends too soon"
 }
+
+test "an event that has been consumed is skipped, whatever it says" {
+  line = each(
+    `{"seq":2,"type":"like"}`,
+    `{"type":"like","seq":2}`,
+    `{"seq":2}`,
+    `{"seq":2,"type":"delete"}`,
+    `{"seq":2,"type":"visit","reader":""}`,
+    `{"seq":2,"type":"visit","type":"like"}`,
+    `{"seq":2,"type":"post","id":[{"seq":3}],"author":null,"at":1e999}`,
+  )
+  expect read_next(line, each(2, 3)) is none
+  expect read_next(line, 1) fails Refusal { .. }
+}
+
+// Such a line may be all that's left of a later event.
+test "a line with no clear number is never taken for a repeat" {
+  line = each(
+    `{"type":"delete","id":"a"}`,
+    `{"seq":0,"type":"delete","id":"a"}`,
+    `{"seq":"2","type":"delete","id":"a"}`,
+    `{"seq":2,"seq":3,"type":"delete","id":"a"}`,
+    `{"seq":3,"seq":2,"type":"delete","id":"a"}`,
+    `{"seq":2,"ty{"seq":3,"type":"delete","id":"a"}`,
+    `{"seq":2}{"seq":3,"type":"delete","id":"a"}`,
+    `{"seq":2`,
+  )
+  expect read_next(line, 2) fails Refusal { .. }
+}

@@ -93,6 +93,19 @@ test "events that are sent again are skipped" with scenarios {
   })
 }
 
+test "a repeat that makes no sense is skipped too, in the same run or a later one" with scenarios {
+  with_tool(() => {
+    nonsense = `{"seq":2,"type":"like"}` + "\n"
+    skipped = "fanout: skipped 1 of the events, as repeats\n"
+    input = lines(first_post) + nonsense + lines([:post(:q, :ann, 2)], first: 3)
+    expect run_command("run store", input: input)
+      == CommandResult { stderr: skipped + "fanout: settled after event 3\n" }
+    expect run_command("run store", input: nonsense + lines([:delete(:p)], first: 4))
+      == CommandResult { stderr: skipped + "fanout: settled after event 4\n" }
+    expect ids("bob") == "q"
+  })
+}
+
 test "the worker settles what came before a bad or missing event, and goes no further"
     with scenarios {
   with_tool(() => {

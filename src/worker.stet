@@ -109,22 +109,19 @@ fn consume_lines(settings: Settings, edit repeats: Int) {
     if line_number % lines_per_turn == 0 and not tasks.yield_now() { return }
     if line.trim().is_empty() { continue }
 
-    event = events.parse(line) catch e { fail BadInput { message: "line {line_number}: {e}" } }
-    expected = Work.consumed() + 1
-    if event.seq < expected {
-      repeats += 1
-    } else if event.seq > expected {
-      fail BadInput {
-        message: "line {line_number}: expected event {expected}, but got {event.seq}",
-      }
-    } else {
-      if not changed.wait_until(forever, () => Work.backlog_size() < settings.max_backlog) {
-        return
-      }
-
-      Journal.add(:consumed(event, settings.policy))
-      Work.consume(event, settings.policy)
+    next = events.read_next(line, Work.consumed()) catch refusal {
+      fail BadInput { message: "line {line_number}: {refusal.reason}" }
     }
+
+    event = next else {
+      repeats += 1
+      continue
+    }
+
+    if not changed.wait_until(forever, () => Work.backlog_size() < settings.max_backlog) { return }
+
+    Journal.add(:consumed(event, settings.policy))
+    Work.consume(event, settings.policy)
   }
 }
 
