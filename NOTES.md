@@ -21,8 +21,8 @@
 - A post that arrives after a follow reaches that follower, even if it's dated earlier.
 - An edit doesn't move a post. Of two posts with the same time, the one from the later event is shown first.
 - A post's id is used once. A later post with that id is ignored, even if the first that was heard of it was its deletion. An edit of an unknown or deleted post is ignored too.
-- Ids and names are compared exactly, and can't be empty. Blank lines and unknown fields are skipped.
-- An event whose `seq` has been consumed is skipped, whatever it says.
+- Ids and names are compared exactly, and can't be empty or have half of a surrogate pair, such as `\ud83d`. In a post's text, such a half becomes U+FFFD. Blank lines and unknown fields are skipped.
+- An event whose `seq` has been consumed is skipped, whatever it says. A line that isn't a JSON object with one valid `seq` is never taken for such a repeat, since it may be what's left of a later event.
 - A user counts as active at each of their posts, follows, unfollows, blocks, unblocks and visits, in the order of those events. Each shard serves its own readers in that order, side by side with the others.
 - Whether a post is copied or shared is settled when it arrives, so an author who falls below the threshold has new posts copied again. Readers see no difference.
 - Changing `--popular` or `--backfill` affects only later events.

@@ -29,18 +29,42 @@ pub Action is Json {
   revise as "edit"
 }
 
+pub data Refusal { reason: Text }
+
 data Line is Json { seq: Seq, action: format.Flat<Action> }
 
 fn parse(line: [u8]) -> Event {
-  Line { seq, action } = json.decode<Line>(line)
+  Line { seq, action } = json.decode<Line>(line) catch e { fail Refusal { reason: "{e}" } }
+  if line.contains(`\u`) { check_names(line, action.value) }
   Event { seq, action: action.value }
+}
+
+data PostNames is Json { id: PostId, author: User }
+
+Deletion is Json
+Pair is Json
+Visit is Json
+
+// `json.decode` reads any half of a surrogate pair as U+FFFD. That's harmless in a post's text, but
+// it would make different ids or names the same, so those are read again strictly.
+fn check_names(line: [u8], action: Action) {
+  match action {
+    :post(_) => check_strictly<PostNames>(line)
+    :revise(_) | :delete(_) => check_strictly<Deletion>(line)
+    :follow(_) | :unfollow(_) | :block(_) | :unblock(_) => check_strictly<Pair>(line)
+    :visit(_) => check_strictly<Visit>(line)
+  }
+}
+
+fn check_strictly<T: Json + Owned>(line: [u8]) {
+  _ = json.decode_strict<T>(line, ignores_unknown_names: true) catch e {
+    fail Refusal { reason: "\"{e.path}\": {e.reason}" }
+  }
 }
 
 data Numbered is Json { seq: Seq }
 
 fn seq_of(line: [u8]) -> Seq? { json.try_decode<Numbered>(line.utf8_lossy())?.seq }
-
-pub data Refusal { reason: Text }
 
 // Returns the event that follows the first `consumed`, or none if the line repeats one of those.
 // A repeat is known by its number alone, so the rest of it needn't make sense.
@@ -50,7 +74,7 @@ pub fn read_next(line: [u8], consumed: Int) -> Event? {
 
   if seq_of(line) is some(seq) and seq <= consumed { return none }
 
-  event = parse(line) catch e { fail Refusal { reason: "{e}" } }
+  event = parse(line)
   if event.seq - 1 != consumed {
     fail Refusal { reason: "expected event {consumed + 1}, but got {event.seq}" }
   }

@@ -1,5 +1,5 @@
 fn problem(line: Str) -> Text {
-  _ = parse(line) catch e { return "{e}" }
+  _ = parse(line) catch refusal { return refusal.reason }
   "none"
 }
 
@@ -63,4 +63,22 @@ test "a line with no clear number is never taken for a repeat" {
     `{"seq":2`,
   )
   expect read_next(line, 2) fails Refusal { .. }
+}
+
+test "half of a surrogate pair is refused in an id or a name, which it would confuse with another" {
+  (members, field) = each(
+    (`"type":"post","id":"\ud800","author":"a","at":"1970-01-01T00:00:00Z","text":""`, "id"),
+    (`"type":"post","id":"a","author":"\ud800","at":"1970-01-01T00:00:00Z","text":""`, "author"),
+    (`"type":"edit","id":"a\udc00","text":""`, "id"),
+    (`"type":"delete","id":"a\uD801"`, "id"),
+    (`"type":"follow","reader":"\ud800","author":"ann"`, "reader"),
+    (`"type":"unblock","reader":"bob","author":"\ud800"`, "author"),
+    (`"type":"visit","reader":"\ud800"`, "reader"),
+  )
+  expect problem("\{\"seq\":1,{members}}") == "\"{field}\": has half of a surrogate pair"
+}
+
+test "a text or an unknown field may be cut inside an emoji, and an id may have a whole one" {
+  line = `{"seq":1,"type":"edit","id":"\ud83d\ude00","text":"hi \ud83d","reader":"\ud83d"}`
+  expect parse(line).action == :revise(Revision { id: "😀", text: "hi \u{FFFD}" })
 }
