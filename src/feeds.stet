@@ -72,6 +72,10 @@ pub Chunk is Bytes { is_saved = true }
 pub data Contents { slots: Map<Slot, Content> = Map() }
 
 pub fn Contents.apply(edit self, take write: Write) {
+  claim every slot: Slot {
+    @slots.get(slot) == if slot == write.slot { write.content } else { (old @slots).get(slot) }
+  }
+
   Write { slot, content } = take write
   match take content {
     some(filling) => @slots[slot] = filling
@@ -79,10 +83,36 @@ pub fn Contents.apply(edit self, take write: Write) {
   }
 }
 
+// True if the slot holds the post, and is in the reader's own feed, or else in a shared list that
+// their feed links to with a window that covers the post.
+pub spec fn Contents.offers(self, reader: User, slot: Slot, post: Post) -> Bool {
+  is_linked = slot.feed is :shared_list(author)
+    and @slots.get(Slot { feed: :home(reader), item: :link(author) }) is some(:link(window))
+    and window.covers(post)
+  @slots.get(slot) == Content.post(post) and (slot.feed == :home(reader) or is_linked)
+}
+
+// Of two posts with the same time, the one from the later event comes first.
+pub spec fn is_newest_first(posts: [Post]) -> Bool {
+  every i in 1..posts.size {
+    (above, below) = (posts[i - 1], posts[i])
+    above.at > below.at or (above.at == below.at and above.seq >= below.seq)
+  }
+}
+
 // Returns what a reader sees: the copies in their home feed, and the posts that its links lead to.
 pub fn Contents.view(self, reader: User) -> List<Post> {
-  claim every i in 1..result.size { result[i - 1].at >= result[i].at }
+  claim is_newest_first(result)
   claim every post in result { result.count(shown => shown.id == post.id) == 1 }
+  claim every post in result {
+    any slot, _ in @slots { @offers(reader, slot, post) }
+  }
+
+  claim every slot, content in @slots {
+    if content is :post(post) and @offers(reader, slot, post) {
+      any shown in result { shown.id == post.id }
+    }
+  }
 
   var found = List<Post>()
   for slot, content in @slots {
@@ -104,7 +134,7 @@ fn Contents.is_shown(self, reader: User, feed: Feed, post: Post) -> Bool {
 
 // Returns each post once, newest first.
 fn merge(posts: [Post]) -> List<Post> {
-  claim every i in 1..result.size { result[i - 1].at >= result[i].at }
+  claim is_newest_first(result)
   claim every post in posts { result.count(shown => shown.id == post.id) == 1 }
   claim every shown in result { posts.has(shown) }
 
