@@ -1,6 +1,8 @@
+import codec
 import system { FakeDisk }
 import tasks
 import ./events { NewPost, Pair }
+import ./model { Step }
 
 with Fs, Disk, FileInfo, FileControl = FakeDisk.new()
 
@@ -43,4 +45,26 @@ test "the journal brings back how far a post has spread" {
 test "a journal that lacks an event is damaged" {
   _ = reopen_and_add([follow(1, "bob"), follow(3, "cy")])
   expect reopen_and_add([]) fails error.Error { cause: :damaged, .. }
+}
+
+// The first version of the program saved this, after the steps below.
+const first_snapshot: List<Text> = [
+  "wS6hgrl/qciEgywMS4nNu9BkQXBDYW5uQXFDYW5uZENhbm6H3zCYaPKTqb1Gyk/QdeNDYW5uYKIFrULYXZvC2PMs",
+  "9RqAhB5BcAJJdmVyc2lvbiAxQ2FubhpAQg9BcQRDbmV3Q2FubmRDYm9igqdmn6IA4EJjeYKnZp+iAmIagIQeAmFB",
+  "cQQBQ2JvYoffMJho8pOpvUbKT9B140Nib2JhQ2FubmBgYAUACGFBcoK4xtj0ZkNib2IFQ2FubgdCY3kDpQLerBDN",
+  "waBzQXDBRhBDYm9iwbILQ2FubsFGEENib2LBoHNBcMFGEEJjecGyC0Nhbm7BRhBCY3nBoHNBccGgYENhbm4=",
+]
+
+test "a snapshot from an existing store is read as it was saved" {
+  var steps: List<Step> = [:follow(:bob, :ann), :post(:p, :ann, 2), :follow(:cy, :ann)]
+  steps += [:post(:q, :ann, 1), :post(:r, :bob, 1), :delete(:r), :block(:ann, :bob), :revise(:p, 1)]
+  var expected = Planner.new(), loaded = Planner.new()
+  for index, step in steps {
+    event = Event { seq: index + 1, action: step.action() }
+    expected.consume(event, Policy { popular_at: 2, backfill: 1 })
+  }
+
+  record = codec.from_base64(first_snapshot.join("")) else panic("it isn't base64")
+  expect replay(edit loaded, record)
+  expect bytes.encode(loaded) == bytes.encode(expected)
 }
