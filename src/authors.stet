@@ -26,6 +26,12 @@ pub type Author {
   claim every id, post in @posts {
     post.seq <= @latest_seq and @timeline.get(post.position()) == id
   }
+  claim every id, post in @posts { post.id == id and post.author == @name }
+  claim every entry in @timeline.entries() { entry.key.1 <= @latest_seq }
+  claim every position: Position {
+    @timeline.entries().count(entry => entry.key > position)
+      == @posts.values().count(post => post.position() > position)
+  }
 
 pub fn Author.new(name: User) -> Author { Author { name } }
 
@@ -59,6 +65,7 @@ pub Author is StandIn {
     var author = Author { name, latest_seq }
     for post in take posts {
       if post.seq > latest_seq
+          or post.author != author.name
           or author.posts.has(post.id)
           or author.timeline.has(post.position()) {
         return none
@@ -98,17 +105,25 @@ pub fn Author.wanted(self, slot: Slot) -> Content? {
   }
 }
 
+// True if the reader should see this post, once work settles.
+pub spec fn Author.is_due(self, reader: User, id: PostId) -> Bool {
+  @followers.get(reader) is some(window) and @posts.get(id) is some(post) and window.covers(post)
+}
+
+// True if the post is one of the author's latest `count`.
+pub spec fn Author.is_recent(self, id: PostId, count: Int) -> Bool {
+  @posts.get(id) is some(post)
+    and @posts.values().count(other => other.position() > post.position()) < count
+}
+
 // A follower gets each post in their window by just one route, and nobody else gets it by either.
 pub proof fn reaches_each_follower_once(author: Author, reader: User, id: PostId) {
   spec is_copied = author.wanted(copy_slot(reader, id)) is some(:post(_))
   spec is_linked = author.wanted(link_slot(reader, author.name)) is some(:link(linked))
     and author.wanted(shared_slot(author.name, id)) is some(:post(listed))
     and linked.covers(listed)
-  spec is_due = author.followers.get(reader) is some(window)
-    and author.posts.get(id) is some(post)
-    and window.covers(post)
   claim not (is_copied and is_linked)
-  claim is_due == (is_copied or is_linked)
+  claim author.is_due(reader, id) == (is_copied or is_linked)
 }
 
 // True if `stale` has every slot that should hold something else after a change.
@@ -118,7 +133,7 @@ pub spec fn is_complete(stale: [Slot], before: Author, after: Author) -> Bool {
 
 // The post goes in the shared list if the author has at least `popular_at` followers.
 pub fn Author.publish(edit self, post: Post, popular_at: Int) -> List<Slot> {
-  require not @posts.has(post.id) and post.seq > @latest_seq
+  require post.author == @name and not @posts.has(post.id) and post.seq > @latest_seq
   claim is_complete(result, old self, self)
   claim @posts.get(post.id) == post
   claim every reader, window in old @followers {
@@ -143,6 +158,9 @@ pub fn Author.publish(edit self, post: Post, popular_at: Int) -> List<Slot> {
 
 pub fn Author.revise(edit self, id: PostId, text: Str) -> List<Slot> {
   claim is_complete(result, old self, self)
+  claim identical(self, Author { ..old self, posts: @posts })
+  claim @posts.get(id) == (old @posts).get(id).map(post => Post { ..post, text })
+  claim every other: PostId { other == id or @posts.get(other) == (old @posts).get(other) }
 
   edit post = @posts.get(id) else return []
   post.text = text
@@ -161,10 +179,27 @@ pub fn Author.delete(edit self, id: PostId) -> List<Slot> {
   stale
 }
 
+pub spec fn changes_only_follow_of(reader: User, before: Author, after: Author) -> Bool {
+  identical(after.posts, before.posts)
+    and identical(after.blocked_by, before.blocked_by)
+    and every other: User {
+      other == reader or after.followers.get(other) == before.followers.get(other)
+    }
+}
+
 // Brings in the latest `backfill` posts. It does nothing if the reader already follows the author,
 // or has blocked them.
 pub fn Author.add_follower(edit self, reader: User, backfill: Size) -> List<Slot> {
   claim is_complete(result, old self, self)
+  claim changes_only_follow_of(reader, old self, self)
+  claim @followers.has(reader) == not @blocked_by.has(reader)
+  claim if (old @followers).get(reader) is some(window) {
+    @followers.get(reader) == window
+  } else {
+    every id: PostId {
+      @is_due(reader, id) == (@followers.has(reader) and @is_recent(id, backfill))
+    }
+  }
 
   if @followers.has(reader) or @blocked_by.has(reader) { return [] }
 
@@ -177,6 +212,8 @@ pub fn Author.add_follower(edit self, reader: User, backfill: Size) -> List<Slot
 
 pub fn Author.remove_follower(edit self, reader: User) -> List<Slot> {
   claim is_complete(result, old self, self)
+  claim changes_only_follow_of(reader, old self, self)
+  claim not @followers.has(reader)
 
   stale = @slots_of_follower(reader)
   @followers.swap_remove(reader)
@@ -256,13 +293,51 @@ fn Author.slots_of_follower(self, reader: User) -> List<Slot> {
 
 // Returns the position of the oldest of the latest `count` posts.
 fn Author.oldest_of_latest(self, count: Size) -> Position? {
+  claim every id, post in @posts {
+    @is_recent(id, count) == (result is some(from) and post.position() >= from)
+  }
+
+  spec entries = @timeline.entries()
   var oldest: Position? = none, left = count
   for entry in @timeline.iter().descending() {
+    invariant 0 <= count - left <= entries.size
+    invariant _rest.is_reversed()
+    invariant _rest.entries() == entries[..entries.size - (count - left)]
+    invariant if left == count {
+      oldest is none
+    } else {
+      oldest == entries[entries.size - (count - left)].key
+    }
+
     if left == 0 { break }
     (oldest, left) = (entry.key, left - 1)
   }
 
+  prove count - left == min(count, entries.size)
+  proof @timeline.is_ascending_when_valid()
+  prove every i in 0..entries.size {
+    entries.count(entry => entry.key > entries[i].key) == entries.size - 1 - i
+  } by {
+    later_entries_follow(entries, i)
+  }
+
+  prove every i in 0..entries.size {
+    (entries.size - 1 - i < count) == (oldest is some(from) and entries[i].key >= from)
+  }
+
+  prove every _, post in @posts {
+    any i in 0..entries.size { entries[i].key == post.position() }
+  }
+
   oldest
+}
+
+proof fn later_entries_follow(entries: [sorted.Entry<Position, PostId>], at: Int) {
+  require sorted.is_ascending(entries), 0 <= at < entries.size
+  claim entries.count(entry => entry.key > entries[at].key) == entries.size - 1 - at
+
+  prove entries[..at + 1].count(entry => entry.key > entries[at].key) == 0
+  prove entries[at + 1..].count(entry => entry.key > entries[at].key) == entries.size - 1 - at
 }
 
 // Returns the slots of this reader's feed for the copied posts from `oldest` on.
