@@ -131,10 +131,19 @@ pub spec fn is_complete(stale: [Slot], before: Author, after: Author) -> Bool {
   every slot: Slot { after.wanted(slot) == before.wanted(slot) or stale.has(slot) }
 }
 
+pub spec fn changes_only_post(id: PostId, before: Author, after: Author) -> Bool {
+  identical(after.followers, before.followers)
+    and identical(after.blocked_by, before.blocked_by)
+    and every other: PostId {
+      other == id or after.posts.get(other) == before.posts.get(other)
+    }
+}
+
 // The post goes in the shared list if the author has at least `popular_at` followers.
 pub fn Author.publish(edit self, post: Post, popular_at: Int) -> List<Slot> {
   require post.author == @name and not @posts.has(post.id) and post.seq > @latest_seq
   claim is_complete(result, old self, self)
+  claim changes_only_post(post.id, old self, self)
   claim @posts.get(post.id) == post
   claim every reader, window in old @followers {
     @followers.get(reader) == window and window.covers(post)
@@ -158,9 +167,9 @@ pub fn Author.publish(edit self, post: Post, popular_at: Int) -> List<Slot> {
 
 pub fn Author.revise(edit self, id: PostId, text: Str) -> List<Slot> {
   claim is_complete(result, old self, self)
+  claim changes_only_post(id, old self, self)
   claim identical(self, Author { ..old self, posts: @posts })
   claim @posts.get(id) == (old @posts).get(id).map(post => Post { ..post, text })
-  claim every other: PostId { other == id or @posts.get(other) == (old @posts).get(other) }
 
   edit post = @posts.get(id) else return []
   post.text = text
@@ -171,6 +180,8 @@ pub fn Author.revise(edit self, id: PostId, text: Str) -> List<Slot> {
 // since a write can reach the store just before a crash and never be recorded.
 pub fn Author.delete(edit self, id: PostId) -> List<Slot> {
   claim is_complete(result, old self, self)
+  claim changes_only_post(id, old self, self)
+  claim not @posts.has(id)
   claim every feed: Feed { @wanted(Slot { feed, item: :post(id) }) is none }
 
   stale = @slots_of_post(id)

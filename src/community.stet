@@ -1,8 +1,8 @@
 // All the authors. It passes each event to the one that it concerns.
 import bytes { Bytes }
 import ./authors { Author }
-import ./events { Event, NewPost }
-import ./feeds { Content, Post, PostId, Slot, User }
+import ./events { Event, NewPost, Pair }
+import ./feeds { Content, Contents, Post, PostId, Slot, User }
 
 pub data Policy {
   popular_at: Int,  // An author with this many followers posts to a shared list.
@@ -16,10 +16,42 @@ pub type Community {
   pub readonly deleted: Set<PostId> = Set(),
 }
   claim every id in @deleted { not @author_of.has(id) }
+  claim every name, author in @authors { author.name == name }
+  claim every id, name in @author_of { @authors.get(name) is some(author) and author.posts.has(id) }
+  claim every name, author in @authors {
+    every id, _ in author.posts { @author_of.get(id) == name }
+  }
 
 pub Community is Bytes
 
 pub fn Community.new() -> Community { Community {} }
+
+// The post with its latest text, unless it's unknown or deleted.
+pub spec fn Community.post(self, id: PostId) -> Post? {
+  (try @authors.get(try @author_of.get(id))).posts.get(id)
+}
+
+pub spec fn Community.has_follow(self, pair: Pair) -> Bool {
+  @authors.get(pair.author) is some(author) and author.followers.has(pair.reader)
+}
+
+pub spec fn Community.has_block(self, pair: Pair) -> Bool {
+  @authors.get(pair.author) is some(author) and author.blocked_by.has(pair.reader)
+}
+
+// True if the reader should see this post, once work settles.
+pub spec fn Community.is_due(self, reader: User, id: PostId) -> Bool {
+  @author_of.get(id) is some(name)
+    and @authors.get(name) is some(author)
+    and author.is_due(reader, id)
+}
+
+// True if the post is one of its author's latest `count`.
+pub spec fn Community.is_recent(self, id: PostId, count: Int) -> Bool {
+  @author_of.get(id) is some(name)
+    and @authors.get(name) is some(author)
+    and author.is_recent(id, count)
+}
 
 // Returns what this slot should hold once work settles.
 pub fn Community.wanted(self, slot: Slot) -> Content? {
@@ -33,13 +65,85 @@ pub fn Community.wanted(self, slot: Slot) -> Content? {
   (try @authors.get(name)).wanted(slot)
 }
 
+// In a store that holds just what's wanted, a reader sees just the posts that they're due.
+pub proof fn shows_what_is_due(community: Community, store: Contents, reader: User) {
+  require every slot: Slot { store.slots.get(slot) == community.wanted(slot) }
+  claim every post in store.view(reader) {
+    community.post(post.id) == post and community.is_due(reader, post.id)
+  }
+
+  claim every id: PostId {
+    if community.post(id) is some(post) and community.is_due(reader, id) {
+      store.view(reader).has(post)
+    }
+  }
+
+  prove every id: PostId {
+    if community.post(id) is some(post) and community.is_due(reader, id) {
+      store.offers(reader, Slot { feed: :home(reader), item: :post(id) }, post)
+        or store.offers(reader, Slot { feed: :shared_list(post.author), item: :post(id) }, post)
+    }
+  }
+}
+
 // Returns the slots that the event makes stale.
 pub fn Community.apply(edit self, event: Event, policy: Policy) -> List<Slot> {
   require event.seq - 1 == @consumed
   claim @consumed == event.seq
   claim every slot: Slot { @wanted(slot) == (old self).wanted(slot) or result.has(slot) }
-  claim every id in old @deleted { @deleted.has(id) }
-  claim if event.action is :delete(deletion) { @deleted.has(deletion.id) }
+  claim every id: PostId {
+    is_deleted_now = event.action is :delete(deletion) and deletion.id == id
+    @deleted.has(id) == ((old @deleted).has(id) or is_deleted_now)
+  }
+
+  // A block lasts until that reader lifts it.
+  claim every pair: Pair {
+    is_kept = (old self).has_block(pair) and event.action != :unblock(pair)
+    @has_block(pair) == (event.action == :block(pair) or is_kept)
+  }
+
+  // A follow lasts until an unfollow or a block.
+  claim every pair: Pair {
+    is_kept = (old self).has_follow(pair) and event.action != :unfollow(pair)
+    @has_follow(pair) == ((event.action == :follow(pair) or is_kept) and not @has_block(pair))
+  }
+
+  // A post is made once, and after that an edit changes just its text.
+  claim every id: PostId {
+    was = (old self).post(id)
+    @post(id) == match event.action {
+      _ if @deleted.has(id) => none
+      :post(new) if new.id == id and was is none => Post {
+        id,
+        author: new.author,
+        at: new.at,
+        seq: event.seq,
+        text: new.text,
+      }
+      :revise(revision) if revision.id == id =>
+        was.map(post => Post { ..post, text: revision.text })
+      else => was
+    }
+  }
+
+  // A follow brings in the recent posts and each later one, and they stay for as long as it does.
+  claim every reader: User {
+    every id: PostId {
+      @is_due(reader, id)
+        == if @post(id) is some(post) {
+          pair = Pair { reader, author: post.author }
+          is_brought = if (old self).has_follow(pair) {
+            (old self).is_due(reader, id) or (old self).post(id) is none
+          } else {
+            @is_recent(id, policy.backfill)
+          }
+
+          @has_follow(pair) and is_brought
+        } else {
+          false
+        }
+    }
+  }
 
   @consumed = event.seq
   match event.action {
