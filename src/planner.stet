@@ -7,7 +7,7 @@ import bytes { Bytes }
 import ./backlog { Backlog }
 import ./community { Community, Policy }
 import ./events { Event }
-import ./feeds { Shard, Slot, Write, chunk_text_size }
+import ./feeds { Shard, Slot, User, Write, chunk_text_size }
 
 pub type Planner { pub readonly community: Community, pub readonly backlog: Backlog }
 
@@ -24,6 +24,17 @@ pub fn Planner.consume(edit self, event: Event, policy: Policy) {
     if is_changed or (old @backlog).has(slot) { @backlog.has(slot) }
   }
 
+  claim every user: User {
+    is_active = match event.action {
+      :post(post) => post.author == user
+      :follow(pair) | :unfollow(pair) | :block(pair) | :unblock(pair) => pair.reader == user
+      :visit(visit) => visit.reader == user
+      :revise(_) | :delete(_) => false
+    }
+
+    @backlog.activity(user) == if is_active { event.seq } else { (old @backlog).activity(user) }
+  }
+
   if event.action.actor() is some(user) { @backlog.note_activity(user, event.seq) }
   @backlog.add_all(@community.apply(event, policy))
 }
@@ -31,9 +42,30 @@ pub fn Planner.consume(edit self, event: Event, policy: Policy) {
 // Returns the shard's next writes. Their slots stay in the backlog until they're confirmed.
 pub fn Planner.next_chunk(self, shard: Shard, size: Int) -> List<Write> {
   claim every write in result { write.content == @community.wanted(write.slot) }
+  claim every write in result {
+    @backlog.has(write.slot) and write.slot.feed.shard() == shard
+  }
 
+  claim result.size <= max(size, 0)
+
+  // A writer is never left idle while its shard has work.
+  claim every slot: Slot {
+    if size > 0 and @backlog.has(slot) and slot.feed.shard() == shard { not result.is_empty() }
+  }
+
+  // No slot is left waiting behind that of a reader who was active less recently.
+  claim every slot: Slot {
+    if @backlog.has(slot) and slot.feed.shard() == shard {
+      (any write in result { write.slot == slot })
+        or every write in result { not @backlog.outranks(slot, write.slot) }
+    }
+  }
+
+  slots = @backlog.first(shard, size)
   var writes = List<Write>(), text_size = 0
-  for slot in @backlog.first(shard, size) {
+  for at, slot in slots {
+    invariant writes.size == at and every i in 0..at { writes[i].slot == slots[i] }
+
     write = Write { slot, content: @community.wanted(slot) }
     text_size += write.text_size()
     writes.push(write)
@@ -47,12 +79,16 @@ pub fn Planner.next_chunk(self, shard: Shard, size: Int) -> List<Write> {
 // or a block overtook on its way to the store, and those have to be written again.
 pub fn Planner.settled_by(self, chunk: [Write]) -> List<Slot> {
   claim every slot in result { chunk.has(Write { slot, content: @community.wanted(slot) }) }
+  claim every write in chunk {
+    if write.content == @community.wanted(write.slot) { result.has(write.slot) }
+  }
 
   chunk.filter(write => write.content == @community.wanted(write.slot)).map(write => write.slot)
 }
 
 pub fn Planner.confirm(edit self, settled: [Slot]) {
   claim identical(@community, old @community)
+  claim every user: User { @backlog.activity(user) == (old @backlog).activity(user) }
   claim every slot: Slot {
     @backlog.has(slot) == ((old @backlog).has(slot) and not settled.has(slot))
   }
