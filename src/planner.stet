@@ -2,7 +2,8 @@
 //
 // It keeps to one rule: each slot of the store either holds what the community wants there, or is
 // in the backlog. So an empty backlog means that every feed is right. The caller's part is to write
-// a shard's chunks one after another, and to confirm each only once it's stored.
+// a shard's chunks one after another, and to confirm each only once it's stored. settling.stet
+// proves that this is enough.
 import bytes { Bytes }
 import ./backlog { Backlog }
 import ./community { Community, Policy }
