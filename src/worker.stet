@@ -3,6 +3,7 @@ import error
 import io
 import tasks
 import server/wal
+import ./backlog
 import ./community { Policy }
 import ./events { Event }
 import ./feeds { Chunk, Shard, Slot, shard_count }
@@ -35,7 +36,12 @@ type WriterTask = write(Chunk) | stop
 
 fn State.consumed(self) -> Int { @planner.community.consumed }
 
-fn State.backlog_size(self) -> Int { @planner.backlog.size }
+fn State.backlog_size(self) -> Int {
+  claim (result == 0) == every slot: Slot { not @planner.backlog.has(slot) }
+
+  proof backlog.is_empty_at_size_zero(@planner.backlog)
+  @planner.backlog.size
+}
 
 fn State.snapshot(self) -> Planner { @planner }
 
@@ -51,6 +57,14 @@ fn State.stop(edit self) {
 
 // Returns none if the shard's writer has to wait.
 fn State.next_task(self, shard: Shard, chunk_size: Int) -> WriterTask? {
+  claim (result is some(:stop)) == @is_stopping
+  claim if result is some(:write(chunk)) { chunk.writes == @planner.next_chunk(shard, chunk_size) }
+  claim if result is none and chunk_size > 0 {
+    every slot: Slot {
+      not (@planner.backlog.has(slot) and slot.feed.shard() == shard)
+    }
+  }
+
   if @is_stopping { return :stop }
   writes = @planner.next_chunk(shard, chunk_size)
   if writes.is_empty() { none } else { :write(Chunk { writes }) }
@@ -58,6 +72,11 @@ fn State.next_task(self, shard: Shard, chunk_size: Int) -> WriterTask? {
 
 // Returns the slots that the chunk has settled.
 fn State.confirm(edit self, chunk: Chunk) -> List<Slot> {
+  claim result == (old @planner).settled_by(chunk.writes)
+  claim every slot: Slot {
+    @planner.backlog.has(slot) == ((old @planner).backlog.has(slot) and not result.has(slot))
+  }
+
   settled = @planner.settled_by(chunk.writes)
   @planner.confirm(settled)
   changed.wake_all()
@@ -68,6 +87,10 @@ fn State.confirm(edit self, chunk: Chunk) -> List<Slot> {
 // it takes no more events, finishes the chunks that are under way, and saves what's left to do.
 // Even if it fails, no work is lost, since the next run carries on from the journal.
 pub fn run(settings: Settings) -> Summary {
+  claim never uses store.append except [write_chunks]
+  claim never uses Work.confirm except [write_chunks]
+  claim never uses Work.consume except [consume_lines]
+
   var (log, planner) = tasks.uncanceled(forever, () => journal.open(settings.root))
   with wal.Wal = edit log, Journal = OpenJournal {}, Work = State { planner } {
     ((repeats, input_problem), _) = tasks.all(
@@ -76,8 +99,14 @@ pub fn run(settings: Settings) -> Summary {
       () => tasks.uncanceled(forever, () => run_writers(settings)),
     )
 
-    Summary { consumed: Work.consumed(), unfinished: Work.backlog_size(), repeats, input_problem }
+    summarize(repeats, input_problem)
   }
+}
+
+fn summarize(repeats: Int, input_problem: Text?) -> Summary {
+  claim last Work.backlog_size returned size and result.unfinished == size
+
+  Summary { consumed: Work.consumed(), unfinished: Work.backlog_size(), repeats, input_problem }
 }
 
 type BadInput { message: Text }
@@ -103,6 +132,15 @@ fn run_intake(settings: Settings) -> (Int, Text?) {
 }
 
 fn consume_lines(settings: Settings, edit repeats: Int) {
+  claim before events.read_next(_, _) { events.read_next never failed }
+  claim before Work.consume(event, _) { last events.read_next returned read and read == event }
+  claim before Work.consume(event, policy) {
+    last Journal.add(record) returned _
+      and record is :consumed(recorded, recorded_policy)
+      and recorded == event
+      and recorded_policy == policy
+  }
+
   var input = io.reader_or_stdin(settings.input), line_number = 0
   while input.read_line() is some(line) {
     line_number += 1
@@ -139,10 +177,22 @@ fn write_shard(settings: Settings, shard: Shard) {
   var log = store.open(settings.root, shard)
   with wal.Wal = edit log {
     tasks.cancel_when(
-      () => while next_task(shard, settings.chunk_size) is :ok(:write(chunk)) { deliver(chunk) },
+      () => write_chunks(shard, settings.chunk_size),
       () => store.maintain(settings.root.path, shard),
     )
   }
+}
+
+fn write_chunks(shard: Shard, chunk_size: Int) {
+  claim before Work.next_task(asked, _) { asked == shard }
+  claim before deliver(chunk) {
+    last next_task returned :ok(:write(taken)) and taken == chunk
+  }
+
+  claim never uses store.append except [deliver]
+  claim never uses Work.confirm except [deliver]
+
+  while next_task(shard, chunk_size) is :ok(:write(chunk)) { deliver(chunk) }
 }
 
 fn next_task(shard: Shard, chunk_size: Int) -> tasks.Next<WriterTask> {
@@ -154,6 +204,12 @@ fn deliver(chunk: Chunk) {
   // worker had forgotten, and so could never delete.
   claim before store.append(_) { Journal.wait_synced returned :ok(true) }
   claim before Work.confirm(confirmed) { store.append(confirmed) returned _ }
+  claim before store.append(stored) { stored == chunk }
+  claim before Journal.add(record) {
+    record is :settled(slots) and last Work.confirm returned settled and slots == settled
+  }
+
+  claim if succeeds { Journal.add returned _ }
 
   journal.sync()
   store.append(chunk)
