@@ -60,10 +60,22 @@ pub Author is StandIn {
   }
 
   fn from_stand_in(take saved: SavedAuthor) -> Author? {
+    claim if is_loadable(saved) { result is not none }
+    claim if result is some(loaded) { identical(loaded.stand_in(), saved) }
+
     SavedAuthor { name, posts, shared_posts, has_shared_list, latest_seq, followers, blocked_by } =
       take saved
     var author = Author { name, latest_seq }
+    spec all_posts = posts
+    spec var done = 0
     for post in take posts {
+      invariant author.posts.values() == all_posts[..done]
+      invariant every position: Position {
+        if author.timeline.has(position) {
+          any at in 0..done { all_posts[at].position() == position }
+        }
+      }
+
       if post.seq > latest_seq
           or post.author != author.name
           or author.posts.has(post.id)
@@ -73,6 +85,7 @@ pub Author is StandIn {
 
       _ = author.timeline.put(post.position(), post.id)
       author.posts[post.id] = post
+      spec done += 1
     }
 
     is_sound = blocked_by.all(reader => not followers.has(reader))
@@ -81,6 +94,34 @@ pub Author is StandIn {
     if not is_sound { return none }
     Author { ..author, shared_posts, has_shared_list, followers, blocked_by }
   }
+}
+
+spec fn is_loadable(saved: SavedAuthor) -> Bool {
+  (every post in saved.posts { post.seq <= saved.latest_seq and post.author == saved.name })
+    and (every at, post in saved.posts {
+      every earlier in 0..at {
+        saved.posts[earlier].id != post.id and saved.posts[earlier].position() != post.position()
+      }
+    })
+    and (every reader in saved.blocked_by { not saved.followers.has(reader) })
+    and (every id in saved.shared_posts {
+      saved.has_shared_list and any post in saved.posts { post.id == id }
+    })
+    and every _, window in saved.followers { window.after <= saved.latest_seq }
+}
+
+// Loading never refuses an author that was saved, and loses nothing.
+pub proof fn loads_as_saved(author: Author) {
+  claim Author.from_stand_in(author.stand_in()) is some(loaded)
+    and loaded.name == author.name
+    and loaded.posts == author.posts
+    and loaded.shared_posts == author.shared_posts
+    and loaded.has_shared_list == author.has_shared_list
+    and loaded.latest_seq == author.latest_seq
+    and loaded.followers == author.followers
+    and loaded.blocked_by == author.blocked_by
+
+  prove is_loadable(author.stand_in())
 }
 
 // Returns what this slot should hold of the author's, once work settles.

@@ -41,6 +41,12 @@ pub Backlog is StandIn {
   }
 }
 
+pub proof fn loads_as_saved(backlog: Backlog) {
+  claim Backlog.from_stand_in(backlog.stand_in()) is some(loaded)
+    and (every slot: Slot { loaded.has(slot) == backlog.has(slot) })
+    and every user: User { loaded.activity(user) == backlog.activity(user) }
+}
+
 pub fn Backlog.slots(self) -> List<Slot> {
   claim every slot: Slot { result.has(slot) == @has(slot) }
 
