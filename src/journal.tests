@@ -68,3 +68,8 @@ test "a snapshot from an existing store is read as it was saved" {
   expect replay(edit loaded, record)
   expect bytes.encode(loaded) == bytes.encode(expected)
 }
+
+test "a journal with a record that can't be read is damaged" {
+  var planner = Planner.new()
+  expect not replay(edit planner, "not a record")
+}

@@ -315,3 +315,30 @@ test "a running worker erases deleted text from the disk, and restarts from its 
     expect_feeds_of(all_steps)
   })
 }
+
+test "whatever fails while the logs are compacted, later deletions and blocks catch every copy"
+    with scenarios {
+  set_time_limit(120s)
+  with_tool(() => {
+    running = start_command("run store --popular 2")
+    running.type_text(lines(before_faults + during_faults))
+    scenarios.wait(1s)
+    simulate(() => scenarios.wait(2h))
+    scenarios.power_loss()
+    expect_feeds_of(before_faults + during_faults)
+
+    later: List<Step> = [:delete(:r), :delete(:t), :block(:bob, :ann)]
+    expect run_command("run store", input: lines(later, first: 11)).exit_code == 0
+    expect_feeds_of(before_faults + during_faults + later)
+  })
+}
+
+test "a new --backfill affects only later follows" with scenarios {
+  with_tool(() => {
+    steps: List<Step> = [:post(:p, :ann, 1), :post(:q, :ann, 2), :follow(:bob, :ann)]
+    expect run_command("run store --backfill 1", input: lines(steps)).exit_code == 0
+    again = lines(steps + [:follow(:bob, :ann), :follow(:cy, :ann), :revise(:p, 1)])
+    expect run_command("run store --backfill 2", input: again).exit_code == 0
+    expect ids("bob") == "q" and ids("cy") == "q p"
+  })
+}

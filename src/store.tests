@@ -64,3 +64,50 @@ test "compacting a shard as it's written keeps every post, and erases deleted te
   expect read_feed(folder, "bob").size == 3000
   expect not Fs.files.any((_, contents) => contents.contains("a secret"))
 }
+
+// The record may be a deletion, so skipping it could show a deleted post.
+test "a shard with a record that can't be read gives no feed, and isn't compacted" {
+  bob = Feed.home("bob")
+  with_shard(bob.shard(), store => store(Chunk { writes: [put(bob, "a", 1)] }))
+  var log = open(logs.Root.at(folder), bob.shard())
+  with wal.Wal = edit log {
+    tasks.cancel_when(
+      () => {
+        expect wal.wait_synced(wal.write("not a chunk"))
+        expect not wal.checkpoint_now()
+      },
+      () => maintain(folder, bob.shard()),
+    )
+  }
+
+  expect read_feed(folder, "bob") fails error.Error { cause: :damaged, .. }
+}
+
+test "a feed that's read while its shard is written and compacted has every stored post" {
+  bob = Feed.home("bob")
+  with_shard(bob.shard(), store => {
+    store(Chunk { writes: [put(bob, "a", 1), put(bob, "gone", 2), remove(bob, "gone")] })
+  })
+
+  var log = open(logs.Root.at(folder), bob.shard())
+  with wal.Wal = edit log {
+    simulate(
+      only: [],
+      () => tasks.cancel_when(
+        () => {
+          _ = tasks.all(
+            () => for _ in 0..3 {
+              append(Chunk { writes: [put(bob, "a", 1)] })
+              expect wal.checkpoint_now()
+            },
+            () => for _ in 0..20 {
+              expect ids("bob") == "a"
+              _ = tasks.yield_now()
+            },
+          )
+        },
+        () => maintain(folder, bob.shard()),
+      ),
+    )
+  }
+}

@@ -33,6 +33,13 @@ expect_text out '{"id":"p1","author":"ann","at":"2027-01-06T09:00:00.000Z","text
 expect_exit 0 "$PROGRAM" status data
 expect_text out '{"consumed":5,"unfinished":[]}'
 
+# Output that can't be written isn't passed off as an empty feed.
+without_room() { "$@" > /dev/full; }
+if [ -c /dev/full ]; then
+  expect_exit 4 without_room "$PROGRAM" feed data bob
+  expect_exit 4 without_room "$PROGRAM" status data
+fi
+
 # Events can come through a named pipe.
 mkfifo pipe
 echo '{"seq":6,"type":"block","reader":"bob","author":"ann"}' > pipe &
