@@ -66,7 +66,7 @@ pub fn sync() {
 
 // Syncs the log and replaces it with snapshots, until the task is canceled.
 pub fn maintain(current: concurrent fn() -> Planner) {
-  wal.run_writer(
+  logs.maintain(
     checkpoint => {
       checkpoint.put(bytes.encode(Record.snapshot(current())))
       true

@@ -26,6 +26,21 @@ pub fn open(root: Root, name: Str, replay: fn([u8]) -> Bool) -> wal.Writer {
   wal.open(folder, name, replay)
 }
 
+// Syncs and compacts the log that `Wal` provides, until the task is canceled.
+pub fn maintain(
+  dump: concurrent fn(wal.Checkpoint) -> Bool,
+  can_replay: concurrent fn([u8]) -> Bool,
+) {
+  tasks.cancel_when(() => wal.run_writer(dump, can_replay), compact_after_first_hour)
+}
+
+// The writer compacts a log an hour after any record, but misses those that are written while it's
+// starting. One may be a deletion, whose post's text would then stay on the disk.
+fn compact_after_first_hour() {
+  if tasks.sleep(1h) is :woke and wal.last_seq() > 0 { _ = wal.checkpoint_now() }
+  _ = tasks.sleep(forever)  // Returning would stop the writer.
+}
+
 // Replays a log over a copy of `empty`, even while a worker is writing it.
 pub fn read<T: Copy>(root: Path, name: Str, empty: T, replay: fn(edit T, [u8]) -> Bool) -> T {
   loop {

@@ -342,3 +342,19 @@ test "a new --backfill affects only later follows" with scenarios {
     expect ids("bob") == "q" and ids("cy") == "q p"
   })
 }
+
+test "deleted text is erased even if the deletion is the first thing that a run does"
+    with scenarios {
+  with_tool(() => {
+    steps: List<Step> = [
+      each(Step.visit(:bob), :follow(:bob, :ann)),
+      :post(:p, :ann, 1),
+      :revise(:p, 3),
+    ]
+    expect run_command("run store", input: lines(steps)).exit_code == 0
+    running = start_command("run store")
+    running.type_text(lines([:delete(:p)], first: 4))
+    scenarios.wait(2h)
+    expect scenarios.count_files_containing("version 3") == 0
+  })
+}

@@ -19,7 +19,7 @@ pub fn open(root: logs.Root, shard: Shard) -> wal.Writer {
 
 // Syncs and compacts the shard's log, until the task is canceled.
 pub fn maintain(folder: Path, shard: Shard) {
-  wal.run_writer(
+  logs.maintain(
     checkpoint => compact(folder, shard, checkpoint),
     record => bytes.try_decode<Chunk>(record) is not none,
   )
