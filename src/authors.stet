@@ -120,8 +120,6 @@ pub proof fn loads_as_saved(author: Author) {
     and loaded.latest_seq == author.latest_seq
     and loaded.followers == author.followers
     and loaded.blocked_by == author.blocked_by
-
-  prove is_loadable(author.stand_in())
 }
 
 // Returns what this slot should hold of the author's, once work settles.
@@ -387,9 +385,6 @@ fn Author.oldest_of_latest(self, count: Size) -> Position? {
 proof fn later_entries_follow(entries: [sorted.Entry<Position, PostId>], at: Int) {
   require sorted.is_ascending(entries), 0 <= at < entries.size
   claim entries.count(entry => entry.key > entries[at].key) == entries.size - 1 - at
-
-  prove entries[..at + 1].count(entry => entry.key > entries[at].key) == 0
-  prove entries[at + 1..].count(entry => entry.key > entries[at].key) == entries.size - 1 - at
 }
 
 // Returns the slots of this reader's feed for the copied posts from `oldest` on.

@@ -100,7 +100,6 @@ pub proof fn settled_feed_is_exact(site: Site, reader: User) {
     }
   }
 
-  backlog.is_empty_at_size_zero(site.planner.backlog)
   community.shows_what_is_due(known, site.store, reader)
 }
 
