@@ -20,6 +20,7 @@ pub fn Planner.new() -> Planner {
 
 pub fn Planner.consume(edit self, event: Event, policy: Policy) {
   require event.seq - 1 == @community.consumed
+  claim identical(@community, applied(old @community, event, policy))
   claim every slot: Slot {
     is_changed = @community.wanted(slot) != (old @community).wanted(slot)
     if is_changed or (old @backlog).has(slot) { @backlog.has(slot) }
@@ -38,6 +39,13 @@ pub fn Planner.consume(edit self, event: Event, policy: Policy) {
 
   if event.action.actor() is some(user) { @backlog.note_activity(user, event.seq) }
   @backlog.add_all(@community.apply(event, policy))
+}
+
+// A claim can't call a method that edits, so it calls this.
+fn applied(community: Community, event: Event, policy: Policy) -> Community {
+  var after = copy community
+  _ = after.apply(event, policy)
+  after
 }
 
 // Returns the shard's next writes. Their slots stay in the backlog until they're confirmed.

@@ -46,6 +46,8 @@ fn State.backlog_size(self) -> Int {
 fn State.snapshot(self) -> Planner { @planner }
 
 fn State.consume(edit self, event: Event, policy: Policy) {
+  claim @planner.community.consumed == event.seq
+
   @planner.consume(event, policy)
   changed.wake_all()
 }
