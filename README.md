@@ -43,14 +43,32 @@ Each event marks *slots* as stale, where a slot is the place of one item in one 
 The worker keeps all follows and live posts in memory. A million follows take up to about 1 GB at the peak, and it wrote 4.5 million copies in 13 s on one core.
 
 ## What's proved
-- Every event puts every slot whose right contents it changes in the backlog. A stored chunk settles only those slots for which it wrote just what they should now hold, and confirming it removes no others.
-- No slot is meant to hold a deleted post, and a deleted post stays deleted. No slot of a reader's feed is meant to hold anything of an author's while that author is marked as blocked by them.
-- A new post is due to everyone who follows its author. A post that's due to a reader is meant to reach them as a copy or through the shared list, and never both.
-- The feed that's put together for a reader has no post twice, and is in order of posting time, whatever the store holds.
-- A chunk is stored only after the journal has been synced, and is confirmed only after it has been stored.
+**Settled feeds.** src/settling.stet proves the first two of these for the real planner, with events, single writes, journal syncs and crashes in any order.
+- Once work settles, no feed holds a deleted post, or one from an author whom its reader has blocked and not since unblocked.
+- Once work settles, a feed has every post that its reader is due, with its latest text, and no other.
+- A follow makes the author's latest `--backfill` posts due to the reader, and each post that arrives later. They stay due until they're deleted, or an unfollow or a block ends the follow. An edit changes only a post's text.
+- Whatever the store holds, the feed that's put together for a reader has no post twice, and is in order of posting time. It has just their own copies, and the shared posts that their links cover.
+
+That proof stops at the disk. It supposes that a stored write stays stored, and that after a crash the journal brings back the planner as it was at its last sync or later.
+
+**The backlog.**
+- Its size is the number of slots that are waiting, and a run counts no unfinished work only if there are none.
+- A writer that asks for a chunk gets one if its shard has any slot waiting, unless the worker is stopping.
+- A chunk never takes a slot while leaving behind one of a more recently active reader in the same shard. A chunk that's already under way isn't overtaken.
+- Confirming a chunk settles just those slots for which it wrote what they should now hold.
+
+**The worker.**
+- A line is skipped as a repeat just when the `seq` that's read from it has been consumed. Only the next event is consumed, and none after a line that was refused.
+- An event is added to the journal before it's consumed. A chunk is stored only after the journal has been synced, and is confirmed only after it has been stored. The journal is then told of just the slots that it settled.
+- Rebuilding an author or the backlog from its saved form succeeds, and loses no post, follow, block, waiting slot or reader's activity. Turning that form into bytes and back is only tested.
+
+These claims are about calls that return. None rules out a panic, or says that work ever settles.
 
 ## What's only tested
-- That those parts add up to the right settled feeds, which are compared with a plain model's while events and writes overlap. That includes which posts count as recent, what text an edit leaves, passing each event to the right author, and following links when a feed is read.
-- That recently active readers go first, and that the backlog gets emptied.
-- Reading events, printing feeds, the journal, the store's files, and draining.
-- Recovery from kills, power cuts and a failing disk, on a simulated machine. test/load.py also stops and kills the real program.
+- That work settles, and that the running program's feeds match a plain model's. That includes how its tasks are put together: one writer for each shard, waking them when there's work, and passing on the options.
+- Reading events from JSON, loading a feed's shards, printing feeds, `status`, messages and exit codes.
+- Replaying the journal, the store's files, and draining. So is compaction, with feeds read meanwhile, and that it erases deleted text.
+- Recovery from kills, power cuts and a failing disk, on a simulated machine, both while posts spread and while logs are compacted. The gate tries about a sixth of the possible single faults. test/load.py also stops and kills the real program.
+
+## What's checked at run time
+- A journal that lacks an event, or whose snapshot has authors and posts that disagree, is refused as damaged. So is a feed whose shard has a record that can't be read.
