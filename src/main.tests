@@ -358,3 +358,17 @@ test "deleted text is erased even if the deletion is the first thing that a run 
     expect scenarios.count_files_containing("version 3") == 0
   })
 }
+
+test "deleted text is erased from a feed that lost the post in an earlier run" with scenarios {
+  with_tool(() => {
+    steps = first_post + [:revise(:p, 3), :unfollow(:bob, :ann), :delete(:p)]
+    for count in [3, 4] {
+      expect run_command("run store", input: lines(steps[..count])).exit_code == 0
+    }
+
+    running = start_command("run store")
+    running.type_text(lines(steps))
+    scenarios.wait(2h)
+    expect scenarios.count_files_containing("version 3") == 0
+  })
+}
