@@ -372,3 +372,46 @@ test "deleted text is erased from a feed that lost the post in an earlier run" w
     expect scenarios.count_files_containing("version 3") == 0
   })
 }
+
+// Like `lines`, but each text names its post, so that it can be found on the disk.
+fn marked_lines(steps: [Step], first: Int) -> Text {
+  var text = ""
+  for index, step in steps {
+    line = lines([step], first + index)
+    text.add(match step {
+      :post(id, _, _) | :revise(id, _) => line.replace(`"text":"`, `"text":"` + "words of {id} ")
+      else => line
+    })
+  }
+
+  text
+}
+
+test "no file has a deleted post's text after an hour's running, whatever earlier runs did" (
+  short_runs: [List<Step>; 2],
+  long_run: [(List<Step>, u8); 2],
+) with scenarios {
+  set_time_limit(120s)
+  with_tool(() => {
+    var history = List<Step>()
+    for steps in short_runs {
+      input = marked_lines(steps, history.size + 1)
+      expect run_command("run store --popular 2", input: input).exit_code == 0
+      history.extend(steps)
+    }
+
+    running = start_command("run store --popular 2")
+    for (steps, minutes_before) in long_run {
+      scenarios.wait(1m * Int(minutes_before))
+      running.type_text(marked_lines(steps, history.size + 1))
+      history.extend(steps)
+    }
+
+    scenarios.wait(61m)
+    for step in history {
+      if step is :delete(id) {
+        expect scenarios.count_files_containing("words of {id} ") == 0
+      }
+    }
+  })
+}
