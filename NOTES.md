@@ -27,6 +27,6 @@
 - Whether a post is copied or shared is settled when it arrives, so an author who falls below the threshold has new posts copied again. Readers see no difference.
 - Changing `--popular` or `--backfill` affects only later events.
 - While a million writes are waiting, the worker takes no more events, not even deletions. A chunk ends early once it has a megabyte of text.
-- A deleted post's text stays in the store's files, where no command shows it, until they're compacted. That happens as they grow, or about an hour later if the run that consumed the deletion is still going.
+- A deleted post's text stays in the store's files, where no command shows it, until they're compacted. That happens as they grow, and after each hour of a run. The first hour's compaction rewrites every file, so it also erases what earlier runs left.
 - Feeds are never trimmed.
 - If part of a store is removed by hand, the worker warns and carries on, and doesn't rebuild it. Consume the events again into a new store.

@@ -31,14 +31,17 @@ pub fn maintain(
   dump: concurrent fn(wal.Checkpoint) -> Bool,
   can_replay: concurrent fn([u8]) -> Bool,
 ) {
-  tasks.cancel_when(() => wal.run_writer(dump, can_replay), compact_after_first_hour)
+  tasks.cancel_when(() => wal.run_writer(dump, can_replay), compact_hourly)
 }
 
-// The writer compacts a log an hour after any record, but misses those that are written while it's
-// starting. One may be a deletion, whose post's text would then stay on the disk.
-fn compact_after_first_hour() {
-  if tasks.sleep(1h) is :woke and wal.last_seq() > 0 { _ = wal.checkpoint_now() }
-  _ = tasks.sleep(forever)  // Returning would stop the writer.
+// This is what erases deleted text. The writer's own timer isn't enough, since it overlooks what
+// earlier runs wrote, and what's written while it's starting. It only returns once it's canceled.
+fn compact_hourly() {
+  var compacted_through: Int? = none
+  while tasks.sleep(1h) is :woke {
+    latest = wal.last_seq()
+    if compacted_through != latest and wal.checkpoint_now() { compacted_through = latest }
+  }
 }
 
 // Replays a log over a copy of `empty`, even while a worker is writing it.
