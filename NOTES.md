@@ -28,5 +28,6 @@
 - Changing `--popular` or `--backfill` affects only later events.
 - While a million writes are waiting, the worker takes no more events, not even deletions. A chunk ends early once it has a megabyte of text.
 - A deleted post's text stays in the store's files, where no command shows it, until they're compacted. That happens as they grow, and after each hour of a run. The first hour's compaction rewrites every file, so it also erases what earlier runs left.
+- A run finishes any compaction that's due before it ends, unless it's draining.
 - Feeds are never trimmed.
 - If part of a store is removed by hand, the worker warns and carries on, and doesn't rebuild it. Consume the events again into a new store.

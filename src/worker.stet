@@ -28,9 +28,19 @@ const lines_per_turn = 256
 
 const changed = tasks.Notify.new()
 
-type State { planner: Planner, is_stopping: Bool = false }
+type State { planner: Planner, is_stopping: Bool = false, is_hurried: Bool = false }
 
-shared port Work = State { consumed, backlog_size, consume, stop, next_task, confirm, snapshot }
+shared port Work = State {
+  consumed,
+  backlog_size,
+  consume,
+  stop,
+  hurry,
+  should_hurry,
+  next_task,
+  confirm,
+  snapshot,
+}
 
 type WriterTask = write(Chunk) | stop
 
@@ -56,6 +66,13 @@ fn State.stop(edit self) {
   @is_stopping = true
   changed.wake_all()
 }
+
+fn State.hurry(edit self) {
+  @is_hurried = true
+  changed.wake_all()
+}
+
+fn State.should_hurry(self) -> Bool { @is_hurried }
 
 // Returns none if the shard's writer has to wait.
 fn State.next_task(self, shard: Shard, chunk_size: Int) -> WriterTask? {
@@ -98,7 +115,10 @@ pub fn run(settings: Settings) -> Summary {
     ((repeats, input_problem), _) = tasks.all(
       () => run_intake(settings),
       // A cancel mustn't cut a chunk short, so it's the intake that stops the writers.
-      () => tasks.uncanceled(forever, () => run_writers(settings)),
+      () => tasks.cancel_when(
+        () => tasks.uncanceled(forever, () => run_writers(settings)),
+        hurry_when_canceled,
+      ),
     )
 
     summarize(repeats, input_problem)
@@ -170,6 +190,7 @@ fn run_writers(settings: Settings) {
     () => {
       tasks.each_index(shard_count, shard => write_shard(settings, shard))
       journal.sync()
+      finish_compaction()
     },
     () => journal.maintain(() => Work.snapshot()),
   )
@@ -179,10 +200,25 @@ fn write_shard(settings: Settings, shard: Shard) {
   var log = store.open(settings.root, shard)
   with wal.Wal = edit log {
     tasks.cancel_when(
-      () => write_chunks(shard, settings.chunk_size),
+      () => {
+        write_chunks(shard, settings.chunk_size)
+        finish_compaction()
+      },
       () => store.maintain(settings.root.path, shard),
     )
   }
+}
+
+// A drain doesn't wait for this.
+fn finish_compaction() {
+  tasks.cancel_when(logs.finish_compaction, () => {
+    _ = changed.wait_until(forever, () => Work.should_hurry())
+  })
+}
+
+fn hurry_when_canceled() {
+  _ = tasks.sleep(forever)
+  Work.hurry()
 }
 
 fn write_chunks(shard: Shard, chunk_size: Int) {
