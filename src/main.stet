@@ -4,6 +4,7 @@
 import cli
 import io
 import json { Json }
+import semaphore
 import sockets
 import system
 import ./community { Policy }
@@ -13,6 +14,9 @@ import ./logs
 import ./progress
 import ./store
 import ./worker
+
+// A whole shard is only ever read into memory while holding a permit.
+claim before store.load_whole(_, _) inside semaphore.with_permit { true }
 
 // Copies posts into followers' feeds.
 type Command =

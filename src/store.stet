@@ -40,7 +40,7 @@ pub fn append(chunk: Chunk) {
 fn compact(folder: Path, shard: Shard, checkpoint: wal.Checkpoint) -> Bool {
   // The read may also see later chunks. Those are replayed over the checkpoint, which is harmless.
   if not wal.wait_synced(wal.last_seq()) { return false }
-  contents = load(folder, shard, _ => true) catch e {
+  contents = load_whole(folder, shard) catch e {
     Log.line("couldn't compact {log_name(shard)}: {e}")
     return false
   }
@@ -76,6 +76,8 @@ pub fn read_feed(folder: Path, reader: User) -> List<Post> {
 
   contents.view(reader)
 }
+
+pub fn load_whole(folder: Path, shard: Shard) -> Contents { load(folder, shard, _ => true) }
 
 fn load(folder: Path, shard: Shard, is_needed: fn(Feed) -> Bool) -> Contents {
   logs.read(folder, log_name(shard), Contents {}, (edit contents, record) => {
