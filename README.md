@@ -40,7 +40,7 @@ Each event is a line of JSON. `seq` numbers them from 1 with no gaps, for the wh
 ## How it works
 Each event marks *slots* as stale, where a slot is the place of one item in one feed. Meanwhile a writer for each of the store's 17 shards takes chunks of stale slots, and writes whatever they should hold at that moment. If an event overtakes a chunk on its way, those slots stay in the backlog and are written again. A journal records the events and the settled slots. src/planner.stet and src/worker.stet are the places to start reading.
 
-The worker keeps all follows and live posts in memory. A million follows take up to about 1 GB at the peak, and it wrote 4.5 million copies in 13 s on one core.
+The worker keeps all follows and live posts in memory, and one shard at a time while it compacts that. A million follows take up to about 1 GB at the peak, and it wrote 4.5 million copies in 13 s on one core.
 
 ## What's proved
 **Settled feeds.** src/settling.stet proves the first two of these for the real planner, with events, single writes, journal syncs and crashes in any order.

@@ -1,12 +1,16 @@
 // The feed store. Each shard is a log of the chunks that were written to it.
 import bytes
 import error
+import semaphore
 import tasks
 import server/wal
 import ./feeds { Chunk, Contents, Feed, Post, Shard, User, Write, chunk_text_size, shared_shard }
 import ./logs
 
 const writes_per_checkpoint_record = 1000
+
+// Compacting a shard holds all of it in memory, so the shards take turns.
+pub shared port Compactions = semaphore.Semaphore
 
 fn log_name(shard: Shard) -> Text {
   if shard == shared_shard { "shared" } else { "feeds-{shard.zero_pad(2)}" }
@@ -20,7 +24,12 @@ pub fn open(root: logs.Root, shard: Shard) -> wal.Writer {
 // Syncs and compacts the shard's log, until the task is canceled.
 pub fn maintain(folder: Path, shard: Shard) {
   logs.maintain(
-    checkpoint => compact(folder, shard, checkpoint),
+    checkpoint => semaphore.with_permit(
+      Compactions,
+      () => compact(folder, shard, checkpoint),
+    ) catch _ {
+      false
+    },
     record => bytes.try_decode<Chunk>(record) is not none,
   )
 }
@@ -54,6 +63,7 @@ fn compact(folder: Path, shard: Shard, checkpoint: wal.Checkpoint) -> Bool {
       checkpoint.put(bytes.encode(chunk))
       chunk.writes.clear()
       text_size = 0
+      if not checkpoint.yield_now() { return false }
     }
   }
 

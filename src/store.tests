@@ -2,7 +2,7 @@ import system { FakeDisk }
 import tasks
 import ./feeds { Slot, Window }
 
-with Fs, Disk, FileInfo, FileControl = FakeDisk.new()
+with Fs, Disk, FileInfo, FileControl = FakeDisk.new(), Compactions = semaphore.Semaphore.new(1)
 
 const folder: Path = "store"
 

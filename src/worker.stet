@@ -1,6 +1,7 @@
 // The worker. One task consumes events, while a task for each shard writes that shard's chunks.
 import error
 import io
+import semaphore
 import tasks
 import server/wal
 import ./backlog
@@ -188,7 +189,10 @@ fn consume_lines(settings: Settings, edit repeats: Int) {
 fn run_writers(settings: Settings) {
   tasks.cancel_when(
     () => {
-      tasks.each_index(shard_count, shard => write_shard(settings, shard))
+      with store.Compactions = semaphore.Semaphore.new(1) {
+        tasks.each_index(shard_count, shard => write_shard(settings, shard))
+      }
+
       journal.sync()
       finish_compaction()
     },
