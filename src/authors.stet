@@ -184,6 +184,7 @@ pub fn Author.publish(edit self, post: Post, popular_at: Int) -> List<Slot> {
   claim is_complete(result, old self, self)
   claim changes_only_post(post.id, old self, self)
   claim @posts.get(post.id) == post
+  claim @shared_posts.has(post.id) == (@followers.size >= popular_at)
   claim every reader, window in old @followers {
     @followers.get(reader) == window and window.covers(post)
   }

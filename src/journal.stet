@@ -56,7 +56,14 @@ pub OpenJournal is Journal {
     }
   }
 
-  fn wait_synced(self) -> Journal.wait_synced { :ok(wal.wait_synced(wal.last_seq())) }
+  fn wait_synced(self) -> Journal.wait_synced {
+    claim if result is :ok(true) { wal.wait_synced returned true }
+    claim before wal.wait_synced(awaited) {
+      last wal.last_seq returned latest and awaited == latest
+    }
+
+    :ok(wal.wait_synced(wal.last_seq()))
+  }
 }
 
 // Waits until all that has been added would survive a power cut.

@@ -42,7 +42,7 @@ pub fn Planner.consume(edit self, event: Event, policy: Policy) {
 }
 
 // A claim can't call a method that edits, so it calls this.
-fn applied(community: Community, event: Event, policy: Policy) -> Community {
+pub fn applied(community: Community, event: Event, policy: Policy) -> Community {
   var after = copy community
   _ = after.apply(event, policy)
   after

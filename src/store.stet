@@ -37,6 +37,7 @@ pub fn maintain(folder: Path, shard: Shard) {
 // Returns once the chunk would survive a power cut.
 pub fn append(chunk: Chunk) {
   claim if succeeds { wal.wait_synced returned true }
+  claim before wal.wait_synced(awaited) { last wal.write returned written and awaited == written }
 
   number = wal.write(bytes.encode(chunk)) catch e {
     fail error.other("can't write to the feeds: {e}")

@@ -54,10 +54,15 @@ fn State.backlog_size(self) -> Int {
   @planner.backlog.size
 }
 
-fn State.snapshot(self) -> Planner { @planner }
+fn State.snapshot(self) -> Planner {
+  claim identical(result, @planner)
+
+  @planner
+}
 
 fn State.consume(edit self, event: Event, policy: Policy) {
   claim @planner.community.consumed == event.seq
+  claim identical(@planner.community, planner.applied((old @planner).community, event, policy))
 
   @planner.consume(event, policy)
   changed.wake_all()
@@ -156,6 +161,7 @@ fn run_intake(settings: Settings) -> (Int, Text?) {
 
 fn consume_lines(settings: Settings, edit repeats: Int) {
   claim before events.read_next(_, _) { events.read_next never failed }
+  claim before events.read_next(_, count) { last Work.consumed returned seq and count == seq }
   claim before Work.consume(event, _) { last events.read_next returned read and read == event }
   claim before Work.consume(event, policy) {
     last Journal.add(record) returned _
