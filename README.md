@@ -40,7 +40,7 @@ Each event is a line of JSON. `seq` numbers them from 1 with no gaps, for the wh
 ## How it works
 Each event marks *slots* as stale, where a slot is the place of one item in one feed. Meanwhile a writer for each of the store's 17 shards takes chunks of stale slots, and writes whatever they should hold at that moment. If an event overtakes a chunk on its way, those slots stay in the backlog and are written again. A journal records the events and the settled slots. src/planner.stet and src/worker.stet are the places to start reading.
 
-The worker keeps all follows and live posts in memory, and one shard at a time while it compacts that. A million follows take up to about 1 GB at the peak, and it wrote 4.5 million copies in 13 s on one core.
+The worker keeps all follows and live posts in memory, and one shard at a time while it compacts that. A million follows take up to about 1 GB at the peak, and it wrote 4.5 million copies in 13 s on one core. Editing or deleting a copied post looks at all of its author's followers, and an unfollow looks at all of their posts.
 
 ## What's proved
 **Settled feeds.** src/settling.stet proves the first two of these for the real planner, with events, single writes, journal syncs and crashes in any order.
@@ -51,6 +51,8 @@ The worker keeps all follows and live posts in memory, and one shard at a time w
 
 That proof stops at the disk. It supposes that a stored write stays stored, and that after a crash the journal brings back the planner as it was at its last sync or later.
 
+**Popular authors.** An author puts a new post in their shared list just when they have at least the threshold's number of followers. That the threshold they're given is `--popular` isn't proved.
+
 **The backlog.**
 - Its size is the number of slots that are waiting, and a run counts no unfinished work only if there are none.
 - A writer that asks for a chunk gets one if its shard has any slot waiting, unless the worker is stopping.
@@ -59,7 +61,8 @@ That proof stops at the disk. It supposes that a stored write stays stored, and 
 
 **The worker.**
 - A line is skipped as a repeat just when the `seq` that's read from it has been consumed. Only the next event is consumed, and none after a line that was refused.
-- An event is added to the journal before it's consumed. A chunk is stored only after the journal has been synced, and is confirmed only after it has been stored. The journal is then told of just the slots that it settled.
+- An event is added to the journal before it's consumed. A chunk is stored only after the journal has been synced, and is confirmed only after it has been stored. The journal is then told of just the slots that it settled. That the right bytes are written is only tested.
+- A whole shard is read for compaction only while holding a permit. That there's just one permit isn't proved, and slow/memory.py measures the memory by hand.
 - Rebuilding an author or the backlog from its saved form succeeds, and loses no post, follow, block, waiting slot or reader's activity. Turning that form into bytes and back is only tested.
 
 These claims are about calls that return. None rules out a panic, or says that work ever settles.
@@ -67,7 +70,7 @@ These claims are about calls that return. None rules out a panic, or says that w
 ## What's only tested
 - That work settles, and that the running program's feeds match a plain model's. That includes how its tasks are put together: one writer for each shard, waking them when there's work, and passing on the options.
 - Reading events from JSON, loading a feed's shards, printing feeds, `status`, messages and exit codes.
-- Replaying the journal, the store's files, and draining. So is compaction, with feeds read meanwhile, and that it erases deleted text.
+- Replaying the journal, the store's files, and draining. So is compaction, with feeds read meanwhile, that it erases deleted text, and that short runs don't let the files grow without bound.
 - Recovery from kills, power cuts and a failing disk, on a simulated machine, both while posts spread and while logs are compacted. The gate tries about a sixth of the possible single faults. test/load.py also stops and kills the real program.
 
 ## What's checked at run time
