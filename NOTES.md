@@ -1,12 +1,8 @@
 # Notes
 
 ## Open questions about the spec
-- **Does a block work both ways?** Here it doesn't. If Bob blocks Ann, her posts leave his feed, but she can still follow him.
-- **What is a "recent" post?** Here it's one of the author's latest few by posting time, however old they are.
-- **What should happen to an event that can't be read, or is missing?** It might be a deletion or a block, so the worker doesn't go past it. One bad event therefore holds up all later ones until it's mended.
 - **Should the worker refuse a store that has lost a part?** Here it warns once and carries on. After that, a lost shard's readers have empty feeds with no error, and a lost journal leaves posts that can't be deleted. It could refuse to run instead.
 - **How soon must deleted text leave the disk?** Here it takes an hour's running, or 4 MB or more of growth in that file. So a quiet store that only has short runs keeps it. Compacting at the end of each run would erase it, but would rewrite the store every time.
-- **Should a different event with a consumed `seq` be an error?** Here it's skipped and counted as a repeat, with exit code 0. So a sender that starts again from 1 loses its deletions and blocks. Noticing would take a checksum of every event.
 
 ## Rules that must always hold
 1. Once work settles, I have every post that I should: those made since I followed its author, and the recent ones from before, each with its latest text.
@@ -18,6 +14,9 @@
 7. My feed's writes don't queue behind those of a reader who was active less recently.
 
 ## Other rules
+- A block is one-way. If Bob blocks Ann, her posts leave his feed, but she can still follow him.
+- A "recent" post is one of the author's latest few by posting time, however old they are.
+- A bad or missing event stops the intake, since it might be a deletion or a block. It holds up all later events until it's mended.
 - A block ends the reader's follow. A follow is ignored while the block lasts, and lifting the block doesn't bring the follow back.
 - An unfollow takes all of that author's posts out of the feed. Following again brings in only the recent ones.
 - A repeated follow changes nothing. Authors see their own posts only if they follow themselves.
@@ -26,7 +25,7 @@
 - An edit doesn't move a post. Of two posts with the same time, the one from the later event is shown first.
 - A post's id is used once. A later post with that id is ignored, even if the first that was heard of it was its deletion. An edit of an unknown or deleted post is ignored too.
 - Ids and names are compared exactly, and can't be empty or have half of a surrogate pair, such as `\ud83d`. In a post's text, such a half becomes U+FFFD. Blank lines and unknown fields are skipped.
-- An event whose `seq` has been consumed is skipped, whatever it says. A line that isn't a JSON object with one valid `seq` is never taken for such a repeat, since it may be what's left of a later event.
+- An event whose `seq` has been consumed is skipped, whatever it says, and the exit code is still 0. So a sender that starts again from 1 loses its deletions and blocks. A line that isn't a JSON object with one valid `seq` is never taken for a repeat, since it may be what's left of a later event.
 - A user counts as active at each of their posts, follows, unfollows, blocks, unblocks and visits, in the order of those events. Each shard serves its own readers in that order, side by side with the others.
 - Whether a post is copied or shared is settled when it arrives, so an author who falls below the threshold has new posts copied again. Readers see no difference.
 - Changing `--popular` or `--backfill` affects only later events.
