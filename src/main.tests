@@ -415,3 +415,48 @@ test "no file has a deleted post's text after an hour's running, whatever earlie
     }
   })
 }
+
+// Removes a part's files from the store, and its folder too unless that's kept.
+fn lose(part: Str, keeps_folder: Bool = false) {
+  scenarios.main_host().run_function(() => {
+    io.remove_tree("store/{part}") catch e { panic("{e}") }
+    if keeps_folder {
+      io.make_folders("store/{part}") catch e { panic("{e}") }
+    }
+  })
+}
+
+fn refusal(reason: Str) -> CommandResult {
+  CommandResult { exit_code: 3, stderr: "fanout: {reason}\n" }
+}
+
+test "a store that has lost Bob's shard is refused" with scenarios {
+  with_tool(() => {
+    expect run_command("run store", input: lines(first_post)).exit_code == 0
+    lose("feeds-01")
+    for command in ["status store", "run store", "run store", "feed store bob"] {
+      expect run_command(command) == refusal("the store at store is missing feeds-01")
+    }
+  })
+}
+
+test "a store that has lost its journal is refused" with scenarios {
+  with_tool(() => {
+    expect run_command("run store", input: lines(first_post)).exit_code == 0
+    lose("journal")
+    expect run_command("run store", input: lines([:delete(:p)]))
+      == refusal("the store at store is missing journal")
+  })
+}
+
+test "a damaged shard is named to its own readers, and the others are served" with scenarios {
+  with_tool(() => {
+    expect run_command("run store", input: lines(first_post + [:follow(:cy, :ann)])).exit_code == 0
+    for file in ["feeds-01.0", "feeds-01.1"] {
+      scenarios.write_file("store/feeds-01/{file}", "damaged\n")
+    }
+
+    expect run_command("feed store bob") == refusal("feeds-01 is damaged in the store at store")
+    expect ids("cy") == "p"
+  })
+}
