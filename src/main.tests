@@ -416,14 +416,19 @@ test "no file has a deleted post's text after an hour's running, whatever earlie
   })
 }
 
-// Removes a part's files from the store, and its folder too unless that's kept.
-fn lose(part: Str, keeps_folder: Bool = false) {
+type Loss = no_folder | empty_folder | empty_files
+
+fn lose(part: Str, how: Loss = :no_folder) {
   scenarios.main_host().run_function(() => {
     io.remove_tree("store/{part}") catch e { panic("{e}") }
-    if keeps_folder {
+    if how is not :no_folder {
       io.make_folders("store/{part}") catch e { panic("{e}") }
     }
   })
+
+  if how is :empty_files {
+    for ending in ["0", "1"] { scenarios.write_file("store/{part}/{part}.{ending}", "") }
+  }
 }
 
 fn refusal(reason: Str) -> CommandResult {
@@ -458,5 +463,72 @@ test "a damaged shard is named to its own readers, and the others are served" wi
 
     expect run_command("feed store bob") == refusal("feeds-01 is damaged in the store at store")
     expect ids("cy") == "p"
+  })
+}
+
+// A part of the store, by its place among the journal, the shared lists and the home shards.
+type Part = Int where 0 <= it < 18
+
+fn part_name(part: Part) -> Text {
+  match part {
+    0 => "journal"
+    1 => "shared"
+    else => "feeds-{(part - 1).zero_pad(2)}"
+  }
+}
+
+fn home_shard(reader: Str) -> Text { part_name(feeds.Feed.home("{reader}").shard() + 1) }
+
+// Returns the store's folders and files, with what each file holds.
+fn store_listing() -> List<(Text, List<u8>?)> {
+  entries = scenarios.main_host().run_function(() => {
+    io.walk("store", _ => true) catch e { panic("{e}") }
+  })
+
+  entries.map(entry => (entry.name, scenarios.read_file_bytes("store/{entry.name}")))
+}
+
+test "whichever parts a store loses, it's refused and left alone, and no feed is made up" (
+  steps: List<Step>,
+  losses: [(Part, Loss); 2],
+) with scenarios {
+  with_tool(() => {
+    expect run_command("run store --popular 2", input: lines(steps)).exit_code == 0
+    feeds_before = Person.all.map(reader => run_command("feed store {reader.name}"))
+    for (part, how) in losses { lose(part_name(part), how) }
+
+    var lost = losses.map(((part, _)) => part).sorted().map(part => part_name(part))
+    lost.dedup()
+    listing = store_listing()
+    for command in ["status store", "run store", "run store"] {
+      expect run_command(command, input: lines(steps + [:delete(:p)]))
+        == refusal("the store at store is missing {lost.join(", ")}")
+    }
+
+    expect store_listing() == listing
+    for index, reader in Person.all {
+      shown = run_command("feed store {reader.name}")
+      if lost.has(home_shard(reader.name)) {
+        expect shown == refusal("the store at store is missing {home_shard(reader.name)}")
+      } else if shown != feeds_before[index] {
+        expect lost.has("shared") and shown == refusal("the store at store is missing shared")
+      }
+    }
+  })
+}
+
+test "a worker doesn't say that it has settled if a part was lost while it ran" (
+  part: Part,
+  how: Loss,
+) with scenarios {
+  with_tool(() => {
+    running = start_command("run store")
+    running.type_text(lines(first_post))
+    scenarios.wait(1s)
+    lose(part_name(part), how)
+    running.close_input()
+    expect running.wait_for_exit(1m) == 3
+    expect not running.stderr().contains("settled") and running.stderr().contains(part_name(part))
+    expect run_command("run store") == refusal("the store at store is missing {part_name(part)}")
   })
 }
