@@ -1,7 +1,6 @@
 # Notes
 
 ## Open questions about the spec
-- **Should the worker refuse a store that has lost a part?** Here it warns once and carries on. After that, a lost shard's readers have empty feeds with no error, and a lost journal leaves posts that can't be deleted. It could refuse to run instead.
 - **How soon must deleted text leave the disk?** Here it takes an hour's running, or 4 MB or more of growth in that file. So a quiet store that only has short runs keeps it. Compacting at the end of each run would erase it, but would rewrite the store every time.
 
 ## Rules that must always hold
@@ -12,6 +11,8 @@
 5. My feed is in order of posting time, whatever order the writes finished in.
 6. Stopping the worker loses nothing. The next run carries on from where each post had got to.
 7. My feed's writes don't queue behind those of a reader who was active less recently.
+8. The worker never says "settled" over a store that has lost its journal or a shard.
+9. A kill, a power cut or a drain, at any moment, never leaves a store that's refused.
 
 ## Other rules
 - A block is one-way. If Bob blocks Ann, her posts leave his feed, but she can still follow him.
@@ -33,4 +34,7 @@
 - A deleted post's text stays in the store's files, where no command shows it, until they're compacted. That happens as they grow, and after each hour of a run. The first hour's compaction rewrites every file, so it also erases what earlier runs left.
 - A run finishes any compaction that's due before it ends, unless it's draining.
 - Feeds are never trimmed.
-- If part of a store is removed by hand, the worker warns and carries on, and doesn't rebuild it. Consume the events again into a new store.
+- A part counts as missing if either of its files, NAME.0 and NAME.1, is gone, or both are empty. That goes for a shard that has never been written to as well.
+- If a part is removed while a worker runs, it exits with 3 at its next write there, or else when it ends.
+- If a store's first run was cut short, `status` and `feed` work too, and a shard that it hadn't created has empty feeds. If it hadn't even made the journal's folder, there's no store yet.
+- A store from the first version is taken for one whose first run was cut short if it lacks a shard, and its journal has neither counted a write as done nor been compacted. Creating the shard then loses nothing.

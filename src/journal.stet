@@ -10,30 +10,45 @@ import ./planner { Planner }
 
 // An event keeps the policy that it was consumed under. Replaying it under another could share a
 // post whose copies are already in the store, and nothing would ever remove those.
-pub type Record = snapshot(Planner) | consumed(Event, Policy) | settled(List<Slot>)
+pub type Record =
+  | snapshot(Planner)
+  | consumed(Event, Policy)
+  | settled(List<Slot>)
+  | whole  // Every shard has been created.
 
 Record is Bytes { is_saved = true }
 
-const log_name = "journal"
+pub const log_name = "journal"
 
-// Returns the log, and the planner that it describes. While it's open, no other worker can start.
-pub fn open(root: logs.Root) -> (wal.Writer, Planner) {
-  var planner = Planner.new()
-  log = logs.open(root, log_name, record => replay(edit planner, record))
-  (log, planner)
+// What the journal says. `was_whole` is false if the store's first run may have been cut short
+// before it created every shard.
+pub data Replayed { planner: Planner = Planner.new(), was_whole: Bool = false }
+
+// Returns the log, and what it says. While it's open, no other worker can start.
+pub fn open(folder: Path) -> (wal.Writer, Replayed) {
+  var replayed = Replayed {}
+  log = logs.open(folder, log_name, record => replay(edit replayed, record))
+  (log, replayed)
 }
 
 // This may be called while a worker is running.
-pub fn read(folder: Path) -> Planner { logs.read(folder, log_name, Planner.new(), replay) }
+pub fn read(folder: Path) -> Replayed { logs.read(folder, log_name, Replayed {}, replay) }
 
-fn replay(edit planner: Planner, record: [u8]) -> Bool {
-  match take (bytes.try_decode<Record>(record) else return false) {
+fn replay(edit replayed: Replayed, encoded: [u8]) -> Bool {
+  record = bytes.try_decode<Record>(encoded) else return false
+
+  // The first version had no `:whole`, and consumed events while it was creating the shards.
+  if record is not :consumed(_, _) { replayed.was_whole = true }
+
+  edit planner = replayed.planner
+  match take record {
     :snapshot(saved) => planner = saved
     :consumed(event, policy) => {
       if event.seq - 1 != planner.community.consumed { return false }
       planner.consume(event, policy)
     }
     :settled(slots) => planner.confirm(slots)
+    :whole => {}
   }
 
   true

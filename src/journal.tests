@@ -14,7 +14,7 @@ fn follow(seq: Int, reader: Text) -> Record {
 
 // Adds the records to the journal, and returns the planner that it held before.
 fn reopen_and_add(records: [Record]) -> Planner {
-  var (log, planner) = open(logs.Root.at("store"))
+  var (log, replayed) = open("store")
   with wal.Wal = edit log, Journal = OpenJournal {} {
     tasks.cancel_when(
       () => {
@@ -25,7 +25,7 @@ fn reopen_and_add(records: [Record]) -> Planner {
     )
   }
 
-  planner
+  replayed.planner
 }
 
 test "the journal brings back how far a post has spread" {
@@ -58,7 +58,7 @@ const first_snapshot: List<Text> = [
 test "a snapshot from an existing store is read as it was saved" {
   var steps: List<Step> = [:follow(:bob, :ann), :post(:p, :ann, 2), :follow(:cy, :ann)]
   steps += [:post(:q, :ann, 1), :post(:r, :bob, 1), :delete(:r), :block(:ann, :bob), :revise(:p, 1)]
-  var expected = Planner.new(), loaded = Planner.new()
+  var expected = Planner.new(), loaded = Replayed {}
   for index, step in steps {
     event = Event { seq: index + 1, action: step.action() }
     expected.consume(event, Policy { popular_at: 2, backfill: 1 })
@@ -66,10 +66,10 @@ test "a snapshot from an existing store is read as it was saved" {
 
   record = codec.from_base64(first_snapshot.join("")) else panic("it isn't base64")
   expect replay(edit loaded, record)
-  expect bytes.encode(loaded) == bytes.encode(expected)
+  expect bytes.encode(loaded.planner) == bytes.encode(expected)
 }
 
 test "a journal with a record that can't be read is damaged" {
-  var planner = Planner.new()
-  expect not replay(edit planner, "not a record")
+  var replayed = Replayed {}
+  expect not replay(edit replayed, "not a record")
 }

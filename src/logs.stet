@@ -2,27 +2,43 @@
 // its own inside the store's.
 import error
 import io
+import system
 import tasks
 import server/wal
 
-// The store's folder. `is_new` is true if it had nothing in it when this run began.
-pub data Root { path: Path, is_new: Bool }
+pub fn has_folder(root: Path, name: Str) -> Bool { size_of("{root}/{name}") is not none }
 
-pub fn Root.at(path: Path) -> Root {
-  names = io.list_names(path) catch io.Error { reason: :missing, .. } { [] }
-  Root { path, is_new: names.is_empty() }
+// A log is two files, and one of them may be empty.
+pub fn exists(root: Path, name: Str) -> Bool {
+  first = size_of("{root}/{name}/{name}.0") else return false
+  second = size_of("{root}/{name}/{name}.1") else return false
+  first > 0 or second > 0
 }
 
-pub fn open(root: Root, name: Str, replay: fn([u8]) -> Bool) -> wal.Writer {
-  folder: Path = "{root.path}/{name}"
+fn size_of(path: Path) -> Int? {
+  stat = io.stat(path) catch e { fail error.other("{e}") }
+  stat?.size
+}
+
+pub fn missing(root: Path, names: Str) -> error.Error {
+  failure(:missing, "the store at {root.display()} is missing {system.unquoted_line(names)}")
+}
+
+fn failure(cause: error.Cause, message: LogLine) -> error.Error {
+  error.failed(error.any_text(message), cause, :app)
+}
+
+// This creates the log if it's missing, so first make sure that it hasn't been lost.
+pub fn open(root: Path, name: Str, replay: fn([u8]) -> Bool) -> wal.Writer {
+  folder: Path = "{root}/{name}"
 
   // This syncs the folders' names, which a run that was killed may have left undone.
-  for each in [root.path, folder] {
+  for each in [root, folder] {
     io.make_folders(each) catch e { fail error.other("{e}") }
   }
 
-  // A writer warns if it had to create its log, which is only news in an existing store.
-  if root.is_new { _ = wal.open(folder, name, _ => true) }
+  // A writer warns if it had to create its log, which is no news here.
+  if not exists(root, name) { _ = wal.open(folder, name, _ => true) }
   wal.open(folder, name, replay)
 }
 
@@ -52,15 +68,20 @@ pub fn finish_compaction() {
 // Replays a log over a copy of `empty`, even while a worker is writing it.
 pub fn read<T: Copy>(root: Path, name: Str, empty: T, replay: fn(edit T, [u8]) -> Bool) -> T {
   loop {
+    if not exists(root, name) { fail missing(root, name) }
+
     var state = copy empty
     wal.read("{root}/{name}", name, record => replay(edit state, record)) catch e {
       // The worker compacted the log during the read.
       if e.cause is :busy and tasks.sleep(10ms) is :woke { continue }
-      if e.cause is :missing {
-        fail error.other("there's no feed store at {root.display()}")
-      }
 
-      fail e
+      // The library's own messages call every log "the journal".
+      part = system.unquoted_line(name)
+      fail match e.cause {
+        :missing => missing(root, name)
+        :damaged => failure(:damaged, "{part} is damaged in the store at {root.display()}")
+        else => failure(e.cause, "can't read {part}: {e.detail()}")
+      }
     }
 
     return state

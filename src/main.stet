@@ -2,15 +2,18 @@
 // fanout feed STORE READER
 // fanout status STORE
 import cli
+import error
 import io
 import json { Json }
 import semaphore
 import sockets
 import system
 import ./community { Policy }
-import ./feeds { User }
+import ./feeds { Post, User }
 import ./journal
 import ./logs
+import ./parts
+import ./planner { Planner }
 import ./progress
 import ./store
 import ./worker
@@ -55,9 +58,8 @@ fn report(failure: Failure, message: Str) -> u8 {
 }
 
 fn run(options: Run) -> u8 {
-  root = logs.Root.at(options.store.path()) catch e { return report(:store, e.unquoted()) }
   settings = worker.Settings {
-    root,
+    folder: options.store.path(),
     input: options.events?.path(),
     policy: Policy { popular_at: options.popular, backfill: options.backfill },
     chunk_size: options.chunk,
@@ -86,8 +88,29 @@ fn run_worker(settings: worker.Settings) -> u8 {
   if summary.input_problem is some(problem) { report(:input, problem) } else { 0 }
 }
 
+fn no_store(folder: Path) -> error.Error {
+  error.other("there's no feed store at {folder.display()}")
+}
+
+// A reader only needs their own shards, so the other parts are looked at only to explain a failure.
+fn read_feed(folder: Path, reader: User) -> List<Post> {
+  store.read_feed(folder, reader) catch e {
+    if e.cause is not :missing { fail e }
+    match parts.check(folder) catch _ { fail e } {
+      :absent => fail no_store(folder)
+      :being_created => []
+      :whole => store.read_feed(folder, reader)  // The first run may have just created it.
+    }
+  }
+}
+
+fn read_planner(folder: Path) -> Planner {
+  if parts.check(folder) is :absent { fail no_store(folder) }
+  if logs.exists(folder, journal.log_name) { journal.read(folder).planner } else { Planner.new() }
+}
+
 fn print_feed(options: Feed) -> u8 {
-  posts = store.read_feed(options.store.path(), options.reader) catch e {
+  posts = read_feed(options.store.path(), options.reader) catch e {
     return report(:store, e.operator_message())
   }
 
@@ -110,7 +133,7 @@ fn print_feed(options: Feed) -> u8 {
 }
 
 fn print_status(options: Status) -> u8 {
-  planner = journal.read(options.store.path()) catch e {
+  planner = read_planner(options.store.path()) catch e {
     return report(:store, e.operator_message())
   }
 

@@ -1,4 +1,5 @@
 // These tests run the real main on a simulated machine.
+import codec
 import sim
 import server/scenarios { CommandResult, becomes_true, run_command, start_command }
 import ./model { Few, Model, Person, Step }
@@ -267,6 +268,11 @@ test "whatever fails in a new store's first run, the next one finishes the work"
   set_time_limit(120s)
   with_tool(() => {
     _ = simulate(() => run_command("run store", input: lines(first_post)))
+    for command in ["status store", "feed store bob"] {
+      result = run_command(command)
+      expect result.exit_code == 0 or result == refusal("there's no feed store at store")
+    }
+
     expect run_command("run store", input: lines(first_post)).exit_code == 0
     expect_feeds_of(first_post)
   })
@@ -530,5 +536,76 @@ test "a worker doesn't say that it has settled if a part was lost while it ran" 
     expect running.wait_for_exit(1m) == 3
     expect not running.stderr().contains("settled") and running.stderr().contains(part_name(part))
     expect run_command("run store") == refusal("the store at store is missing {part_name(part)}")
+  })
+}
+
+// The first version of the program wrote these for `first_post`.
+const first_version_events: List<Text> = [
+  "CjIxODQyMTM0OTYgMSAKCjEyMjYwNTcyNzUgMTUgwonNgpvCm+oBwRwUgiXHLPVDYm9iQ2FuboJCZ6NpFBkQJwoK",
+  "MzQwNTM4MTc4OSAxNSDCic2Cm8Kb6gLBoHOErULYXdjzLPUaQEIPQXBDbmV3Q2FuboJCZ6NpFBkQJwo=",
+]
+
+const first_version_settled: List<Text> = [
+  "CjQxMTk2MjQzMzEgMTI1IMHGZ6EC3qwQzcGgc0FwwUYQQ2JvYgoKNDEyMTU0ODI0ID0xNjMK",
+]
+
+const first_version_shard: List<Text> = [
+  "CjIxODQyMTM0OTYgMSAKCjEwODM0NTU2OTAgMTUggTEToQLkN3xTgt6sEM3BoHNBcMFGEENib2LBoHOFrULYXZvC",
+  "2PMs9RpAQg9BcAJDbmV3Q2FubgoKOTYxODI3MzY3ID04Ngo=",
+]
+
+fn decoded(base64: [Text]) -> List<u8> {
+  codec.from_base64(base64.join("")) else panic("it isn't base64")
+}
+
+fn write_log(name: Str, contents: [u8] = "\n2184213496 1 \n") {
+  scenarios.write_file("store/{name}/{name}.0", contents)
+  scenarios.write_file("store/{name}/{name}.1", "\n{"-".repeat(62)}\n")
+}
+
+fn write_first_version_store() {
+  for part in 1..18 { write_log(part_name(part)) }
+  write_log("journal", decoded(first_version_events) + decoded(first_version_settled))
+  write_log("feeds-01", decoded(first_version_shard))
+}
+
+test "a store from the first version opens" with scenarios {
+  with_tool(() => {
+    write_first_version_store()
+    steps = first_post + [:post(:q, :ann, 2)]
+    expect run_command("run store", input: lines(steps[2..], first: 3))
+      == CommandResult { stderr: "fanout: settled after event 3\n" }
+    expect_feeds_of(steps)
+  })
+}
+
+test "a store from the first version is refused if it has lost a part" with scenarios {
+  with_tool(() => {
+    write_first_version_store()
+    part = each("journal", "shared", "feeds-01")
+    lose(part)
+    expect run_command("run store") == refusal("the store at store is missing {part}")
+  })
+}
+
+test "a first run that the first version left with events but few shards carries on"
+    with scenarios {
+  with_tool(() => {
+    write_log("journal", decoded(first_version_events))
+    write_log("shared")
+    lose("feeds-01", each(Loss.all))
+    expect json.parse(status()).at("consumed").int() == 2
+    expect ids("bob") == ""
+    expect run_command("run store") == CommandResult { stderr: "fanout: settled after event 2\n" }
+    expect_feeds_of(first_post)
+  })
+}
+
+test "a store can be read while its first run creates it" with scenarios {
+  set_time_limit(120s)
+  with_tool(() => {
+    read = each("status store", "feed store bob")
+    (paused, other) = each(("run store", read), (read, "run store"))
+    scenarios.check_concurrent(paused, other)
   })
 }

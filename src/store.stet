@@ -12,13 +12,13 @@ const writes_per_checkpoint_record = 1000
 // Compacting a shard holds all of it in memory, so the shards take turns.
 pub shared port Compactions = semaphore.Semaphore
 
-fn log_name(shard: Shard) -> Text {
+pub fn log_name(shard: Shard) -> Text {
   if shard == shared_shard { "shared" } else { "feeds-{shard.zero_pad(2)}" }
 }
 
 // Provide `Wal` with the result, to call `append` and `maintain`.
-pub fn open(root: logs.Root, shard: Shard) -> wal.Writer {
-  logs.open(root, log_name(shard), _ => true)
+pub fn open(folder: Path, shard: Shard) -> wal.Writer {
+  logs.open(folder, log_name(shard), _ => true)
 }
 
 // Syncs and compacts the shard's log, until the task is canceled.

@@ -16,7 +16,7 @@ fn remove(feed: Feed, id: Text) -> Write {
 }
 
 fn with_shard(shard: Shard, work: fn(fn(Chunk) fails error.Error) fails error.Error) {
-  var log = open(logs.Root.at(folder), shard)
+  var log = open(folder, shard)
   with wal.Wal = edit log {
     tasks.cancel_when(() => work(append), () => maintain(folder, shard))
   }
@@ -69,7 +69,7 @@ test "compacting a shard as it's written keeps every post, and erases deleted te
 test "a shard with a record that can't be read gives no feed, and isn't compacted" {
   bob = Feed.home("bob")
   with_shard(bob.shard(), store => store(Chunk { writes: [put(bob, "a", 1)] }))
-  var log = open(logs.Root.at(folder), bob.shard())
+  var log = open(folder, bob.shard())
   with wal.Wal = edit log {
     tasks.cancel_when(
       () => {
@@ -89,7 +89,7 @@ test "a feed that's read while its shard is written and compacted has every stor
     store(Chunk { writes: [put(bob, "a", 1), put(bob, "gone", 2), remove(bob, "gone")] })
   })
 
-  var log = open(logs.Root.at(folder), bob.shard())
+  var log = open(folder, bob.shard())
   with wal.Wal = edit log {
     simulate(
       only: [],

@@ -10,11 +10,12 @@ import ./events { Event }
 import ./feeds { Chunk, Shard, Slot, shard_count }
 import ./journal { Journal, OpenJournal }
 import ./logs
+import ./parts
 import ./planner { Planner }
 import ./store
 
 pub data Settings {
-  root: logs.Root,
+  folder: Path,
   input: Path?,  // None stands for standard input.
   policy: Policy,
   chunk_size: Int,
@@ -115,20 +116,36 @@ pub fn run(settings: Settings) -> Summary {
   claim never uses store.append except [write_chunks]
   claim never uses Work.confirm except [write_chunks]
   claim never uses Work.consume except [consume_lines]
+  claim before logs.open(_, _, _) { parts.check returned _ }
+  claim before run_intake(_) { open_store returned _ }
+  claim before summarize(_, _) { parts.check_whole returned _ }
 
-  var (log, planner) = tasks.uncanceled(forever, () => journal.open(settings.root))
-  with wal.Wal = edit log, Journal = OpenJournal {}, Work = State { planner } {
-    ((repeats, input_problem), _) = tasks.all(
-      () => run_intake(settings),
+  var (log, replayed, shards) = tasks.uncanceled(forever, () => open_store(settings.folder))
+  was_whole = replayed.was_whole
+  with wal.Wal = edit log,
+      Journal = OpenJournal {},
+      Work = State { planner: take replayed.planner } {
+    if not was_whole { Journal.add(:whole) }
+    (_, (repeats, input_problem)) = tasks.all(
       // A cancel mustn't cut a chunk short, so it's the intake that stops the writers.
       () => tasks.cancel_when(
-        () => tasks.uncanceled(forever, () => run_writers(settings)),
+        () => tasks.uncanceled(forever, () => run_writers(settings, edit shards)),
         hurry_when_canceled,
       ),
+      () => run_intake(settings),
     )
 
+    // Only a write would have noticed a part that was removed during the run.
+    parts.check_whole(settings.folder)
     summarize(repeats, input_problem)
   }
+}
+
+// Returns the journal's log, what it says, and each shard's log. It fails if a part has been lost.
+fn open_store(folder: Path) -> (wal.Writer, journal.Replayed, List<wal.Writer>) {
+  _ = parts.check(folder)
+  (log, replayed) = journal.open(folder)
+  (log, replayed, tasks.map_index(shard_count, shard => store.open(folder, shard)))
 }
 
 fn summarize(repeats: Int, input_problem: Text?) -> Summary {
@@ -192,11 +209,11 @@ fn consume_lines(settings: Settings, edit repeats: Int) {
   }
 }
 
-fn run_writers(settings: Settings) {
+fn run_writers(settings: Settings, edit shards: [wal.Writer]) {
   tasks.cancel_when(
     () => {
       with store.Compactions = semaphore.Semaphore.new(1) {
-        tasks.each_index(shard_count, shard => write_shard(settings, shard))
+        tasks.each(edit shards, (shard, edit log) => write_shard(settings, shard, edit log))
       }
 
       journal.sync()
@@ -206,15 +223,14 @@ fn run_writers(settings: Settings) {
   )
 }
 
-fn write_shard(settings: Settings, shard: Shard) {
-  var log = store.open(settings.root, shard)
+fn write_shard(settings: Settings, shard: Shard, edit log: wal.Writer) {
   with wal.Wal = edit log {
     tasks.cancel_when(
       () => {
         write_chunks(shard, settings.chunk_size)
         finish_compaction()
       },
-      () => store.maintain(settings.root.path, shard),
+      () => store.maintain(settings.folder, shard),
     )
   }
 }

@@ -13,23 +13,22 @@ fn save_events() {
   io.save("events", text)
 }
 
-fn run_with_small_backlog(root: logs.Root) -> Summary {
+fn run_with_small_backlog() -> Summary {
   policy = Policy { popular_at: 9, backfill: 0 }
-  run(Settings { root, input: "events", policy, chunk_size: 2, max_backlog: 3 })
+  run(Settings { folder: "store", input: "events", policy, chunk_size: 2, max_backlog: 3 })
 }
 
 test "events wait while the backlog is full, and a drain leaves them for the next run" (
   milliseconds: u8,
 ) {
   save_events()
-  root = logs.Root.at("store")
   first = tasks.cancel_when(
-    () => run_with_small_backlog(root),
+    () => run_with_small_backlog(),
     () => { _ = tasks.sleep(1ms * Int(milliseconds)) },
   )
   expect first.unfinished <= 3 and first.input_problem is none
 
-  second = run_with_small_backlog(logs.Root.at("store"))
+  second = run_with_small_backlog()
   expect second
     == Summary { consumed: 51, unfinished: 0, repeats: first.consumed, input_problem: none }
   expect store.read_feed("store", "bob").size == 50
