@@ -609,3 +609,48 @@ test "a store can be read while its first run creates it" with scenarios {
     scenarios.check_concurrent(paused, other)
   })
 }
+
+// Returns the files whose paths in the store start with `prefix`, as a backup would keep them.
+fn back_up(prefix: Str) -> List<(Text, List<u8>?)> {
+  store_listing().filter(((path, contents)) => path.starts_with(prefix) and contents is not none)
+}
+
+fn put_back(prefix: Str, backup: [(Text, List<u8>?)]) {
+  for (path, _) in back_up(prefix) { scenarios.remove_file("store/{path}") }
+  for (path, contents) in backup {
+    scenarios.write_file("store/{path}", contents else panic("it's a folder"))
+  }
+}
+
+test "a shard that's put back from before a deletion is refused" with scenarios {
+  with_tool(() => {
+    if each(true, false) {
+      write_first_version_store()
+    } else {
+      expect run_command("run store", input: lines(first_post)).exit_code == 0
+    }
+
+    older = back_up("feeds-01")
+    expect run_command("run store", input: lines([:delete(:p)], first: 3)).exit_code == 0
+    latest = back_up("feeds-01")
+    put_back("feeds-01", older)
+    for _ in 0..2 {
+      expect run_command("run store", input: lines([:visit(:bob)], first: 4))
+        == refusal("the store at store lacks writes to feeds-01 that its journal counts as done")
+    }
+
+    put_back("feeds-01", latest)
+    expect run_command("run store") == CommandResult { stderr: "fanout: settled after event 3\n" }
+  })
+}
+
+test "a journal that's put back from before a post is refused" with scenarios {
+  with_tool(() => {
+    expect run_command("run store", input: lines(first_post[..1])).exit_code == 0
+    older = back_up("journal")
+    expect run_command("run store", input: lines(first_post)).exit_code == 0
+    put_back("journal", older)
+    expect run_command("run store", input: lines([:delete(:p)], first: 2))
+      == refusal("the store at store has a journal that's older than feeds-01")
+  })
+}
