@@ -654,3 +654,65 @@ test "a journal that's put back from before a post is refused" with scenarios {
       == refusal("the store at store has a journal that's older than feeds-01")
   })
 }
+
+type Restored = whole_store | journal | shared_lists | home(Person)
+
+fn Restored.prefix(self) -> Text {
+  match self {
+    :whole_store => ""
+    :journal => "journal"
+    :shared_lists => "shared"
+    :home(reader) => home_shard(reader.name)
+  }
+}
+
+// Runs the worker on all of the steps, and perhaps for long enough to compact every log.
+fn run_steps(steps: [Step], is_long: Bool) {
+  running = start_command("run store --popular 2 --chunk 2")
+  running.type_text(lines(steps))
+  if is_long { scenarios.wait(61m) }
+  running.close_input()
+  expect running.wait_for_exit(1m) == 0
+}
+
+test "whatever is put back from an older copy, the worker refuses it or settles the right feeds" (
+  earlier: List<Step>,
+  later: List<Step>,
+  are_long: (Bool, Bool),
+  restored: Restored,
+) with scenarios {
+  set_time_limit(120s)
+  with_tool(() => {
+    // The fixed steps make sure that most parts change after the copy.
+    history = before_faults + earlier + later + during_faults
+    run_steps(before_faults + earlier, are_long.0)
+    backup = back_up(restored.prefix())
+    run_steps(history, are_long.1)
+    put_back(restored.prefix(), backup)
+
+    (status_before, paths) = (status(), store_listing().map(entry => entry.0))
+    consumed = json.parse(status_before).at("consumed").int()
+    steps = history[..consumed] + [:visit(:bob)]
+    result = run_command("run store", input: lines(steps))
+    if result.exit_code == 0 or restored is :whole_store {
+      expect result.exit_code == 0
+      expect_feeds_of(steps)
+    } else {
+      expect result.exit_code == 3 and result.stderr.contains(restored.prefix())
+      expect status() == status_before and store_listing().map(entry => entry.0) == paths
+    }
+  })
+}
+
+test "an older copy of a shard opens if it lacks nothing, even if the shard was compacted since"
+    with scenarios {
+  with_tool(() => {
+    steps = first_post + [:follow(:cy, :bob), :post(:q, :bob, 1)]
+    run_steps(first_post, is_long: each(false, true))
+    backup = back_up("feeds-01")
+    run_steps(steps, is_long: true)
+    put_back("feeds-01", backup)
+    run_steps(steps, is_long: false)
+    expect_feeds_of(steps)
+  })
+}
