@@ -35,6 +35,7 @@
 - A run finishes any compaction that's due before it ends, unless it's draining.
 - Feeds are never trimmed.
 - A part counts as missing if either of its files, NAME.0 and NAME.1, is gone, or both are empty. That goes for a shard that has never been written to as well.
+- `run` also refuses a journal that lacks events which a shard has writes for, since it couldn't delete those posts. Only `run` compares the parts, so `status` and `feed` show an older copy as it is.
 - If a part is removed while a worker runs, it exits with 3 at its next write there, or else when it ends.
 - If a store's first run was cut short, `status` and `feed` work too, and a shard that it hadn't created has empty feeds. If it hadn't even made the journal's folder, there's no store yet.
 - A store from the first version is taken for one whose first run was cut short if it lacks a shard, and its journal has neither counted a write as done nor been compacted. Creating the shard then loses nothing.

@@ -63,8 +63,12 @@ pub fn Write.text_size(self) -> Size {
 // A chunk ends once it has this much text, so that copies of a long post don't fill the memory.
 pub const chunk_text_size = 1 << 20
 
+// A chunk's number among its shard's, from 1, and how many events had been consumed when it was
+// taken. Both are 0 in a chunk that the first version wrote.
+pub data Stamp { number: Int = 0, consumed: Int = 0 }
+
 // Writes that go to one shard together.
-pub data Chunk { writes: List<Write> }
+pub data Chunk { writes: List<Write>, stamp: Stamp = Stamp {} }
 
 pub Chunk is Bytes { is_saved = true }
 

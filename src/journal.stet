@@ -4,7 +4,7 @@ import error
 import server/wal
 import ./community { Policy }
 import ./events { Event }
-import ./feeds { Slot }
+import ./feeds { Shard, Slot }
 import ./logs
 import ./planner { Planner }
 
@@ -13,7 +13,8 @@ import ./planner { Planner }
 pub type Record =
   | snapshot(Planner)
   | consumed(Event, Policy)
-  | settled(List<Slot>)
+  | stored(Shard, number: Int, settled: List<Slot>)  // This is a chunk that has been confirmed.
+  | settled(List<Slot>)  // The first version wrote this in place of `:stored`.
   | whole  // Every shard has been created.
 
 Record is Bytes { is_saved = true }
@@ -46,6 +47,10 @@ fn replay(edit replayed: Replayed, encoded: [u8]) -> Bool {
     :consumed(event, policy) => {
       if event.seq - 1 != planner.community.consumed { return false }
       planner.consume(event, policy)
+    }
+    :stored(shard, number, slots) => {
+      planner.note_stored(shard, number)
+      planner.confirm(slots)
     }
     :settled(slots) => planner.confirm(slots)
     :whole => {}

@@ -24,6 +24,10 @@ pub fn missing(root: Path, names: Str) -> error.Error {
   failure(:missing, "the store at {root.display()} is missing {system.unquoted_line(names)}")
 }
 
+pub fn damaged(root: Path, name: Str) -> error.Error {
+  failure(:damaged, "{system.unquoted_line(name)} is damaged in the store at {root.display()}")
+}
+
 fn failure(cause: error.Cause, message: LogLine) -> error.Error {
   error.failed(error.any_text(message), cause, :app)
 }
@@ -76,11 +80,10 @@ pub fn read<T: Copy>(root: Path, name: Str, empty: T, replay: fn(edit T, [u8]) -
       if e.cause is :busy and tasks.sleep(10ms) is :woke { continue }
 
       // The library's own messages call every log "the journal".
-      part = system.unquoted_line(name)
       fail match e.cause {
         :missing => missing(root, name)
-        :damaged => failure(:damaged, "{part} is damaged in the store at {root.display()}")
-        else => failure(e.cause, "can't read {part}: {e.detail()}")
+        :damaged => damaged(root, name)
+        else => failure(e.cause, "can't read {system.unquoted_line(name)}: {e.detail()}")
       }
     }
 

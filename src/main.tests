@@ -716,3 +716,19 @@ test "an older copy of a shard opens if it lacks nothing, even if the shard was 
     expect_feeds_of(steps)
   })
 }
+
+test "a shard with a chunk that the journal never counted opens, but not after a later chunk"
+    with scenarios {
+  with_tool(() => {
+    expect run_command("run store", input: lines(first_post)).exit_code == 0
+
+    // This is what a kill leaves, between storing the chunk and confirming it.
+    lose("journal")
+    write_log("journal", decoded(first_version_events))
+    older = back_up("feeds-01")
+    expect run_command("run store", input: lines([:delete(:p)], first: 3)).exit_code == 0
+    put_back("feeds-01", older)
+    expect run_command("run store")
+      == refusal("the store at store lacks writes to feeds-01 that its journal counts as done")
+  })
+}

@@ -1,9 +1,13 @@
-// Tells a store that has lost a part from one whose first run was cut short.
+// Checks that a store has all of its parts, and that none has been put back from an older copy.
 //
-// The journal is created before any shard's folder, and notes when every shard has been created.
-import ./feeds { shard_count }
+// A store whose first run was cut short lacks parts too, but has lost nothing. To tell it apart,
+// the journal is created before any shard's folder, and notes when every shard has been created.
+import error
+import system
+import ./feeds { Shard, Stamp, shard_count }
 import ./journal
 import ./logs
+import ./planner { Planner }
 import ./store
 
 pub type Condition = absent | being_created | whole
@@ -32,6 +36,32 @@ pub fn check(folder: Path) -> Condition {
 pub fn check_whole(folder: Path) {
   lost = missing(folder)
   if not lost.is_empty() { fail logs.missing(folder, lost.join(", ")) }
+}
+
+// Fails unless the shards, whose latest chunks have these stamps, are in step with the journal. An
+// event is synced before any chunk that follows from it, and a chunk before it's counted as stored.
+// So no crash puts them out of step, though it may leave a shard with chunks that weren't counted.
+pub fn check_in_step(folder: Path, planner: Planner, stamps: [Stamp]) {
+  require stamps.size == shard_count
+  claim succeeds == every shard: Shard {
+    stamps[shard].number >= planner.chunks_stored(shard)
+      and stamps[shard].consumed <= planner.community.consumed
+  }
+
+  var behind = List<Text>(), ahead = List<Text>()
+  for shard, stamp in stamps {
+    if stamp.number < planner.chunks_stored(shard) { behind.push(store.log_name(shard)) }
+    if stamp.consumed > planner.community.consumed { ahead.push(store.log_name(shard)) }
+  }
+
+  if behind.is_empty() and ahead.is_empty() { return }
+  problem = if behind.is_empty() {
+    "has a journal that's older than {ahead.join(", ")}"
+  } else {
+    "lacks writes to {behind.join(", ")} that its journal counts as done"
+  }
+
+  fail error.other("the store at {folder.display()} {system.unquoted_line(problem)}")
 }
 
 fn missing(folder: Path) -> List<Text> {

@@ -10,7 +10,11 @@ import ./community { Community, Policy }
 import ./events { Event }
 import ./feeds { Shard, Slot, User, Write, chunk_text_size }
 
-pub type Planner { pub readonly community: Community, pub readonly backlog: Backlog }
+pub type Planner {
+  pub readonly community: Community,
+  pub readonly backlog: Backlog,
+  last_stored: Map<Shard, Int> = Map(),  // This has the number of each shard's latest chunk.
+}
 
 pub Planner is Bytes
 
@@ -103,4 +107,15 @@ pub fn Planner.confirm(edit self, settled: [Slot]) {
   }
 
   for slot in settled { @backlog.remove(slot) }
+}
+
+pub fn Planner.chunks_stored(self, shard: Shard) -> Int { @last_stored.get(shard) else 0 }
+
+pub fn Planner.note_stored(edit self, shard: Shard, number: Int) {
+  claim identical(@community, old @community) and identical(@backlog, old @backlog)
+  claim every other: Shard {
+    @chunks_stored(other) == if other == shard { number } else { (old self).chunks_stored(other) }
+  }
+
+  @last_stored[shard] = number
 }

@@ -4,7 +4,9 @@ import error
 import semaphore
 import tasks
 import server/wal
-import ./feeds { Chunk, Contents, Feed, Post, Shard, User, Write, chunk_text_size, shared_shard }
+import ./feeds {
+  Chunk, Contents, Feed, Post, Shard, Stamp, User, Write, chunk_text_size, shared_shard,
+}
 import ./logs
 
 const writes_per_checkpoint_record = 1000
@@ -16,9 +18,21 @@ pub fn log_name(shard: Shard) -> Text {
   if shard == shared_shard { "shared" } else { "feeds-{shard.zero_pad(2)}" }
 }
 
-// Provide `Wal` with the result, to call `append` and `maintain`.
-pub fn open(folder: Path, shard: Shard) -> wal.Writer {
-  logs.open(folder, log_name(shard), _ => true)
+// Provide `Wal` with `log`, to call `append` and `maintain`. `stamp` is that of the latest chunk
+// that the shard had when it was opened.
+pub data OpenShard { log: wal.Writer, stamp: Stamp }
+
+pub fn open(folder: Path, shard: Shard) -> OpenShard {
+  // Decoding every record would slow the start of each run.
+  var latest = bytes.encode(Chunk { writes: [] })
+  log = logs.open(folder, log_name(shard), record => {
+    latest.clear()
+    latest.extend(record)
+    true
+  })
+
+  chunk = bytes.try_decode<Chunk>(latest) else fail logs.damaged(folder, log_name(shard))
+  OpenShard { log, stamp: chunk.stamp }
 }
 
 // Syncs and compacts the shard's log, until the task is canceled.
@@ -50,13 +64,13 @@ pub fn append(chunk: Chunk) {
 fn compact(folder: Path, shard: Shard, checkpoint: wal.Checkpoint) -> Bool {
   // The read may also see later chunks. Those are replayed over the checkpoint, which is harmless.
   if not wal.wait_synced(wal.last_seq()) { return false }
-  contents = load_whole(folder, shard) catch e {
+  loaded = load_whole(folder, shard) catch e {
     Log.line("couldn't compact {log_name(shard)}: {e}")
     return false
   }
 
-  var chunk = Chunk { writes: [] }, text_size = 0
-  for slot, content in contents.slots {
+  var chunk = Chunk { writes: [], stamp: loaded.stamp }, text_size = 0
+  for slot, content in loaded.contents.slots {
     write = Write { slot, content }
     text_size += write.text_size()
     chunk.writes.push(write)
@@ -75,26 +89,30 @@ fn compact(folder: Path, shard: Shard, checkpoint: wal.Checkpoint) -> Bool {
 // Returns what the reader sees. This may be called while a worker is writing.
 pub fn read_feed(folder: Path, reader: User) -> List<Post> {
   home = Feed.home(reader)
-  var contents = load(folder, home.shard(), feed => feed == home)
+  var contents = load(folder, home.shard(), feed => feed == home).contents
   lists = Set.of(contents.slots.filter_map((slot, _) => {
     if slot.item is :link(author) { Feed.shared_list(author) } else { none }
   }))
 
   if not lists.is_empty() {
-    shared = load(folder, shared_shard, feed => lists.has(feed))
+    shared = load(folder, shared_shard, feed => lists.has(feed)).contents
     for slot, content in shared.slots { contents.slots[slot] = content }
   }
 
   contents.view(reader)
 }
 
-pub fn load_whole(folder: Path, shard: Shard) -> Contents { load(folder, shard, _ => true) }
+// What was read from a shard, and the stamp of its latest chunk.
+pub data Loaded { contents: Contents = Contents {}, stamp: Stamp = Stamp {} }
 
-fn load(folder: Path, shard: Shard, is_needed: fn(Feed) -> Bool) -> Contents {
-  logs.read(folder, log_name(shard), Contents {}, (edit contents, record) => {
+pub fn load_whole(folder: Path, shard: Shard) -> Loaded { load(folder, shard, _ => true) }
+
+fn load(folder: Path, shard: Shard, is_needed: fn(Feed) -> Bool) -> Loaded {
+  logs.read(folder, log_name(shard), Loaded {}, (edit loaded, record) => {
     chunk = bytes.try_decode<Chunk>(record) else return false
+    loaded.stamp = chunk.stamp
     for write in take chunk.writes {
-      if is_needed(write.slot.feed) { contents.apply(write) }
+      if is_needed(write.slot.feed) { loaded.contents.apply(write) }
     }
 
     true

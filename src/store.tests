@@ -16,8 +16,8 @@ fn remove(feed: Feed, id: Text) -> Write {
 }
 
 fn with_shard(shard: Shard, work: fn(fn(Chunk) fails error.Error) fails error.Error) {
-  var log = open(folder, shard)
-  with wal.Wal = edit log {
+  var opened = open(folder, shard)
+  with wal.Wal = edit opened.log {
     tasks.cancel_when(() => work(append), () => maintain(folder, shard))
   }
 }
@@ -69,8 +69,8 @@ test "compacting a shard as it's written keeps every post, and erases deleted te
 test "a shard with a record that can't be read gives no feed, and isn't compacted" {
   bob = Feed.home("bob")
   with_shard(bob.shard(), store => store(Chunk { writes: [put(bob, "a", 1)] }))
-  var log = open(folder, bob.shard())
-  with wal.Wal = edit log {
+  var opened = open(folder, bob.shard())
+  with wal.Wal = edit opened.log {
     tasks.cancel_when(
       () => {
         expect wal.wait_synced(wal.write("not a chunk"))
@@ -89,8 +89,8 @@ test "a feed that's read while its shard is written and compacted has every stor
     store(Chunk { writes: [put(bob, "a", 1), put(bob, "gone", 2), remove(bob, "gone")] })
   })
 
-  var log = open(folder, bob.shard())
-  with wal.Wal = edit log {
+  var opened = open(folder, bob.shard())
+  with wal.Wal = edit opened.log {
     simulate(
       only: [],
       () => tasks.cancel_when(

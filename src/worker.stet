@@ -7,12 +7,12 @@ import server/wal
 import ./backlog
 import ./community { Policy }
 import ./events { Event }
-import ./feeds { Chunk, Shard, Slot, shard_count }
+import ./feeds { Chunk, Shard, Slot, Stamp, shard_count }
 import ./journal { Journal, OpenJournal }
 import ./logs
 import ./parts
 import ./planner { Planner }
-import ./store
+import ./store { OpenShard }
 
 pub data Settings {
   folder: Path,
@@ -81,10 +81,11 @@ fn State.hurry(edit self) {
 
 fn State.should_hurry(self) -> Bool { @is_hurried }
 
-// Returns none if the shard's writer has to wait.
-fn State.next_task(self, shard: Shard, chunk_size: Int) -> WriterTask? {
+// Returns none if the shard's writer has to wait. `number` is the one to give its next chunk.
+fn State.next_task(self, shard: Shard, chunk_size: Int, number: Int) -> WriterTask? {
   claim (result is some(:stop)) == @is_stopping
   claim if result is some(:write(chunk)) { chunk.writes == @planner.next_chunk(shard, chunk_size) }
+  claim if result is some(:write(chunk)) { chunk.stamp == Stamp { number, consumed: @consumed() } }
   claim if result is none and chunk_size > 0 {
     every slot: Slot {
       not (@planner.backlog.has(slot) and slot.feed.shard() == shard)
@@ -93,11 +94,13 @@ fn State.next_task(self, shard: Shard, chunk_size: Int) -> WriterTask? {
 
   if @is_stopping { return :stop }
   writes = @planner.next_chunk(shard, chunk_size)
-  if writes.is_empty() { none } else { :write(Chunk { writes }) }
+  if writes.is_empty() { return none }
+  :write(Chunk { writes, stamp: Stamp { number, consumed: @consumed() } })
 }
 
 // Returns the slots that the chunk has settled.
-fn State.confirm(edit self, chunk: Chunk) -> List<Slot> {
+fn State.confirm(edit self, shard: Shard, chunk: Chunk) -> List<Slot> {
+  claim @planner.chunks_stored(shard) == chunk.stamp.number
   claim result == (old @planner).settled_by(chunk.writes)
   claim every slot: Slot {
     @planner.backlog.has(slot) == ((old @planner).backlog.has(slot) and not result.has(slot))
@@ -105,6 +108,7 @@ fn State.confirm(edit self, chunk: Chunk) -> List<Slot> {
 
   settled = @planner.settled_by(chunk.writes)
   @planner.confirm(settled)
+  @planner.note_stored(shard, chunk.stamp.number)
   changed.wake_all()
   settled
 }
@@ -117,7 +121,8 @@ pub fn run(settings: Settings) -> Summary {
   claim never uses Work.confirm except [write_chunks]
   claim never uses Work.consume except [consume_lines]
   claim before logs.open(_, _, _) { parts.check returned _ }
-  claim before run_intake(_) { open_store returned _ }
+  claim before run_intake(_) { parts.check_in_step returned _ }
+  claim before run_writers(_, _) { parts.check_in_step returned _ }
   claim before summarize(_, _) { parts.check_whole returned _ }
 
   var (log, replayed, shards) = tasks.uncanceled(forever, () => open_store(settings.folder))
@@ -141,11 +146,14 @@ pub fn run(settings: Settings) -> Summary {
   }
 }
 
-// Returns the journal's log, what it says, and each shard's log. It fails if a part has been lost.
-fn open_store(folder: Path) -> (wal.Writer, journal.Replayed, List<wal.Writer>) {
+// Returns the journal's log, what it says, and the shards. It fails if a part is lost or out of
+// date.
+fn open_store(folder: Path) -> (wal.Writer, journal.Replayed, List<OpenShard>) {
   _ = parts.check(folder)
   (log, replayed) = journal.open(folder)
-  (log, replayed, tasks.map_index(shard_count, shard => store.open(folder, shard)))
+  shards = tasks.map_index(shard_count, shard => store.open(folder, shard))
+  parts.check_in_step(folder, replayed.planner, shards.map(shard => shard.stamp))
+  (log, replayed, shards)
 }
 
 fn summarize(repeats: Int, input_problem: Text?) -> Summary {
@@ -209,11 +217,11 @@ fn consume_lines(settings: Settings, edit repeats: Int) {
   }
 }
 
-fn run_writers(settings: Settings, edit shards: [wal.Writer]) {
+fn run_writers(settings: Settings, edit shards: [OpenShard]) {
   tasks.cancel_when(
     () => {
       with store.Compactions = semaphore.Semaphore.new(1) {
-        tasks.each(edit shards, (shard, edit log) => write_shard(settings, shard, edit log))
+        tasks.each(edit shards, (shard, edit opened) => write_shard(settings, shard, edit opened))
       }
 
       journal.sync()
@@ -223,11 +231,12 @@ fn run_writers(settings: Settings, edit shards: [wal.Writer]) {
   )
 }
 
-fn write_shard(settings: Settings, shard: Shard, edit log: wal.Writer) {
-  with wal.Wal = edit log {
+fn write_shard(settings: Settings, shard: Shard, edit opened: OpenShard) {
+  held = opened.stamp.number
+  with wal.Wal = edit opened.log {
     tasks.cancel_when(
       () => {
-        write_chunks(shard, settings.chunk_size)
+        write_chunks(shard, settings.chunk_size, held)
         finish_compaction()
       },
       () => store.maintain(settings.folder, shard),
@@ -247,35 +256,40 @@ fn hurry_when_canceled() {
   Work.hurry()
 }
 
-fn write_chunks(shard: Shard, chunk_size: Int) {
-  claim before Work.next_task(asked, _) { asked == shard }
-  claim before deliver(chunk) {
-    last next_task returned :ok(:write(taken)) and taken == chunk
+// The numbers go on from the latest that the shard `held`, which the journal may not have counted.
+fn write_chunks(shard: Shard, chunk_size: Int, held: Int) {
+  claim before Work.next_task(asked, _, _) { asked == shard }
+  claim before deliver(to, chunk) {
+    to == shard and last next_task returned :ok(:write(taken)) and taken == chunk
   }
 
   claim never uses store.append except [deliver]
   claim never uses Work.confirm except [deliver]
 
-  while next_task(shard, chunk_size) is :ok(:write(chunk)) { deliver(chunk) }
+  var number = held + 1
+  while next_task(shard, chunk_size, number) is :ok(:write(chunk)) {
+    deliver(shard, chunk)
+    number += 1
+  }
 }
 
-fn next_task(shard: Shard, chunk_size: Int) -> tasks.Next<WriterTask> {
-  changed.wait_for_item(() => Work.next_task(shard, chunk_size))
+fn next_task(shard: Shard, chunk_size: Int, number: Int) -> tasks.Next<WriterTask> {
+  changed.wait_for_item(() => Work.next_task(shard, chunk_size, number))
 }
 
-fn deliver(chunk: Chunk) {
+fn deliver(shard: Shard, chunk: Chunk) {
   // The store mustn't get ahead of the journal. After a power cut it could hold a post that the
   // worker had forgotten, and so could never delete.
   claim before store.append(_) { Journal.wait_synced returned :ok(true) }
-  claim before Work.confirm(confirmed) { store.append(confirmed) returned _ }
+  claim before Work.confirm(_, confirmed) { store.append(confirmed) returned _ }
   claim before store.append(stored) { stored == chunk }
   claim before Journal.add(record) {
-    record is :settled(slots) and last Work.confirm returned settled and slots == settled
+    last Work.confirm returned settled and record == :stored(shard, chunk.stamp.number, settled)
   }
 
   claim if succeeds { Journal.add returned _ }
 
   journal.sync()
   store.append(chunk)
-  Journal.add(:settled(Work.confirm(chunk)))
+  Journal.add(:stored(shard, chunk.stamp.number, Work.confirm(shard, chunk)))
 }
