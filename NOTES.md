@@ -1,7 +1,7 @@
 # Notes
 
 ## Open questions about the spec
-- **How soon must deleted text leave the disk?** Here it takes an hour's running, or 4 MB or more of growth in that file. So a quiet store that only has short runs keeps it. Compacting at the end of each run would erase it, but would rewrite the store every time.
+None.
 
 ## Rules that must always hold
 1. Once work settles, I have every post that I should: those made since I followed its author, and the recent ones from before, each with its latest text.
@@ -13,6 +13,7 @@
 7. My feed's writes don't queue behind those of a reader who was active less recently.
 8. The worker never says "settled" over a store that has lost its journal or a shard.
 9. A kill, a power cut or a drain, at any moment, never leaves a store that's refused.
+10. After `run --compact` exits with 0, no file in the store holds a deleted post's text.
 
 ## Other rules
 - A block is one-way. If Bob blocks Ann, her posts leave his feed, but she can still follow him.
@@ -31,8 +32,9 @@
 - Whether a post is copied or shared is settled when it arrives, so an author who falls below the threshold has new posts copied again. Readers see no difference.
 - Changing `--popular` or `--backfill` affects only later events.
 - While a million writes are waiting, the worker takes no more events, not even deletions. A chunk ends early once it has a megabyte of text.
-- A deleted post's text stays in the store's files, where no command shows it, until they're compacted. That happens as they grow, and after each hour of a run. The first hour's compaction rewrites every file, so it also erases what earlier runs left.
+- A deleted post's text stays in the store's files, where no command shows it, until they're compacted. That happens as they grow, after each hour of a run, and at the end of `run --compact`. The first hour's compaction rewrites every file, so it also erases what earlier runs left.
 - A run finishes any compaction that's due before it ends, unless it's draining.
+- If `--compact` can't finish, the run exits with 3 and doesn't say "settled", even after a bad event. If a drain cuts it short, the run ends by that signal, and some files may not have been rewritten.
 - Feeds are never trimmed.
 - A part counts as missing if either of its files, NAME.0 and NAME.1, is gone, or both are empty. That goes for a shard that has never been written to as well.
 - `run` also refuses a journal that lacks events which a shard has writes for, since it couldn't delete those posts. Only `run` compares the parts, so `status` and `feed` show an older copy as it is.

@@ -64,11 +64,6 @@ fn compact_hourly() {
   }
 }
 
-// Closing a log abandons its compaction, so a log that only had short runs would grow forever.
-pub fn finish_compaction() {
-  if wal.is_checkpoint_due() { _ = wal.checkpoint_now() }
-}
-
 // Replays a log over a copy of `empty`, even while a worker is writing it.
 pub fn read<T: Copy>(root: Path, name: Str, empty: T, replay: fn(edit T, [u8]) -> Bool) -> T {
   loop {

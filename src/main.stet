@@ -35,6 +35,7 @@ data Run {
   chunk: Positive = 500,       // write this many entries at a time to each shard
   popular: Positive = 10_000,  // an author with this many followers posts to a shared list
   backfill: Size = 20,         // a new follow brings in this many posts
+  compact: Bool,               // end by rewriting the store, to erase deleted and replaced text
 }
 
 data Feed { store: cli.File, reader: User }
@@ -63,6 +64,7 @@ fn run(options: Run) -> u8 {
     input: options.events?.path(),
     policy: Policy { popular_at: options.popular, backfill: options.backfill },
     chunk_size: options.chunk,
+    must_compact: options.compact,
   }
 
   (exit_code, received) =

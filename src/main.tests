@@ -2,7 +2,7 @@
 import codec
 import sim
 import server/scenarios { CommandResult, becomes_true, run_command, start_command }
-import ./model { Few, Model, Person, Step }
+import ./model { Few, Id, Model, Person, Step }
 
 fn with_tool(scene: fn()) { scenarios.run(main, autostart: false, scene) }
 
@@ -730,5 +730,118 @@ test "a shard with a chunk that the journal never counted opens, but not after a
     put_back("feeds-01", older)
     expect run_command("run store")
       == refusal("the store at store lacks writes to feeds-01 that its journal counts as done")
+  })
+}
+
+// Ann has one follower for her first two posts, and two for her third.
+const crossing_events = """
+  \{"seq": 1, "type": "follow", "reader": "bob", "author": "ann"}
+  \{"seq": 2, "type": "post", "id": "p1", "author": "ann", "at": "2027-01-06T09:00:00Z", "text": "Copied"}
+  \{"seq": 3, "type": "post", "id": "p2", "author": "ann", "at": "2027-01-06T10:00:00Z", "text": "Secret"}
+  \{"seq": 4, "type": "follow", "reader": "cy", "author": "ann"}
+  \{"seq": 5, "type": "post", "id": "p3", "author": "ann", "at": "2027-01-06T11:00:00Z", "text": "Helo"}
+  \{"seq": 6, "type": "edit", "id": "p3", "text": "Shared"}
+  \{"seq": 7, "type": "delete", "id": "p2"}
+
+  """
+
+test "--compact erases deleted and replaced text, even after a bad event" with scenarios {
+  with_tool(() => {
+    shared = `{"id":"p3","author":"ann","at":"2027-01-06T11:00:00.000Z","text":"Shared"}` + "\n"
+    copied = `{"id":"p1","author":"ann","at":"2027-01-06T09:00:00.000Z","text":"Copied"}` + "\n"
+    scenarios.write_file("events.jsonl", crossing_events)
+    expect run_command("run store events.jsonl --popular 2 --compact")
+      == CommandResult { stderr: "fanout: settled after event 7\n" }
+    expect run_command("feed store cy") == CommandResult { stdout: shared + copied }
+    scenarios.remove_file("events.jsonl")
+    for text in ["Secret", "Helo"] { expect scenarios.count_files_containing(text) == 0 }
+
+    delete = `"type": "delete", "id":`
+    input = "\{\"seq\": 8, {delete} \"p1\"}\n\{\"seq\": 10, {delete} \"p3\"}\n"
+    settled = "fanout: settled after event 8\n"
+    expect run_command("run store --compact", input: input) == CommandResult {
+      exit_code: 1,
+      stderr: settled + "fanout: line 2: expected event 9, but got 10\n",
+    }
+
+    expect scenarios.count_files_containing("Copied") == 0
+    expect run_command("run store --compact", input: "\{\"seq\": 1, {delete} \"p3\"}\n")
+      == CommandResult { stderr: "fanout: skipped 1 of the events, as repeats\n" + settled }
+    expect status() == `{"consumed":8,"unfinished":[]}`
+    expect run_command("feed store bob") == CommandResult { stdout: shared }
+
+    for file in ["feeds-01.0", "feeds-01.1"] {
+      scenarios.write_file("store/feeds-01/{file}", "damaged\n")
+    }
+
+    expect run_command("feed store bob") == refusal("feeds-01 is damaged in the store at store")
+    expect run_command("feed store cy") == CommandResult { stdout: shared }
+  })
+}
+
+test "--compact with no events erases what earlier runs left, and changes no feed" (
+  runs: [List<Step>; 2],
+) with scenarios {
+  set_time_limit(120s)
+  with_tool(() => {
+    var history = List<Step>()
+    for steps in [before_faults + runs[0], during_faults + runs[1]] {
+      input = marked_lines(steps, history.size + 1)
+      expect run_command("run store --popular 2", input: input).exit_code == 0
+      history.extend(steps)
+    }
+
+    reads = Person.all.map(reader => "feed store {reader.name}") + ["status store"]
+    shown = reads.map(read => run_command(read))
+    expect scenarios.count_files_containing("words of p ") > 0
+    expect run_command("run store --compact").exit_code == 0
+    expect reads.map(read => run_command(read)) == shown
+
+    var model = Model.new(20)
+    for step in history { model.apply(step.action()) }
+    for id in Id.all {
+      for text in ["new", "version 0", "version 1", "version 2", "version 3"] {
+        if model.text_of(id.name) != text {
+          expect scenarios.count_files_containing("words of {id} {text}") == 0
+        }
+      }
+    }
+  })
+}
+
+test "whatever fails during --compact, it exits with 0 only if the text is gone, and can be rerun"
+    with scenarios {
+  set_time_limit(120s)
+  with_tool(() => {
+    steps = before_faults + [:revise(:p, 3)] + during_faults
+    expect run_command("run store --popular 2", input: lines(steps[..5])).exit_code == 0
+    result = simulate(() => run_command("run store --popular 2 --compact", input: lines(steps)))
+    if result.exit_code != 0 {
+      expect run_command("run store --compact", input: lines(steps)).exit_code == 0
+    }
+
+    expect scenarios.count_files_containing("version 3") == 0
+    scenarios.power_loss()
+    expect run_command("run store").exit_code == 0
+    expect_feeds_of(steps)
+  })
+}
+
+test "--compact exits with 3 if there's no room to finish, even after a bad event" with scenarios {
+  with_tool(() => {
+    steps = first_post + [:revise(:p, 3), :delete(:p)]
+    expect run_command("run store", input: lines(steps)).exit_code == 0
+    running = start_command("run store --compact")
+    scenarios.wait(1s)
+    scenarios.set_disk_fault(:full)
+    running.type_text(each("", "nonsense\n"))
+    running.close_input()
+    expect running.wait_for_exit(1m) == 3
+    expect running.stderr().contains("fanout: can't compact ")
+    expect not running.stderr().contains("settled")
+
+    scenarios.set_disk_fault(:ok)
+    expect run_command("run store --compact").exit_code == 0
+    expect scenarios.count_files_containing("version 3") == 0
   })
 }

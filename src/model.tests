@@ -88,3 +88,6 @@ pub fn Model.feed(self, reader: User) -> List<Post> {
     @follows.get(Pair { reader, author: post.author }) is some(brought) and brought.has(post.id)
   })
 }
+
+// Returns none if there's no such post, or it has been deleted.
+pub fn Model.text_of(self, id: Str) -> Text? { @posts.first_where(post => post.id == id)?.text }

@@ -2,6 +2,7 @@
 import error
 import io
 import semaphore
+import system
 import tasks
 import server/wal
 import ./backlog
@@ -19,6 +20,7 @@ pub data Settings {
   input: Path?,  // None stands for standard input.
   policy: Policy,
   chunk_size: Int,
+  must_compact: Bool = false,  // Once work has settled, compact every log, even if it isn't due.
   // Events wait in the input while this many slots are waiting, which bounds the worker's memory.
   max_backlog: Int = 1_000_000,
 }
@@ -225,7 +227,7 @@ fn run_writers(settings: Settings, edit shards: [OpenShard]) {
       }
 
       journal.sync()
-      finish_compaction()
+      finish_compaction(settings, journal.log_name)
     },
     () => journal.maintain(() => Work.snapshot()),
   )
@@ -237,7 +239,7 @@ fn write_shard(settings: Settings, shard: Shard, edit opened: OpenShard) {
     tasks.cancel_when(
       () => {
         write_chunks(shard, settings.chunk_size, held)
-        finish_compaction()
+        finish_compaction(settings, store.log_name(shard))
       },
       () => store.maintain(settings.folder, shard),
     )
@@ -245,10 +247,21 @@ fn write_shard(settings: Settings, shard: Shard, edit opened: OpenShard) {
 }
 
 // A drain doesn't wait for this.
-fn finish_compaction() {
-  tasks.cancel_when(logs.finish_compaction, () => {
-    _ = changed.wait_until(forever, () => Work.should_hurry())
-  })
+fn finish_compaction(settings: Settings, log_name: Str) {
+  claim if succeeds and settings.must_compact {
+    wal.checkpoint_now returned true or Work.should_hurry returned true
+  }
+
+  // Closing a log abandons its compaction, so a log that only had short runs would grow forever.
+  if Work.should_hurry() or not (settings.must_compact or wal.is_checkpoint_due()) { return }
+  is_compacted = tasks.cancel_when(
+    () => wal.checkpoint_now(),
+    () => { _ = changed.wait_until(forever, () => Work.should_hurry()) },
+  )
+
+  if settings.must_compact and not is_compacted and not Work.should_hurry() {
+    fail error.other("can't compact {system.unquoted_line(log_name)}")
+  }
 }
 
 fn hurry_when_canceled() {
