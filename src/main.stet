@@ -59,6 +59,12 @@ fn report(failure: Failure, message: Str) -> u8 {
 }
 
 fn run(options: Run) -> u8 {
+  claim before worker.run(given) {
+    given.policy.popular_at == options.popular
+      and given.policy.backfill == options.backfill
+      and given.must_compact == options.compact
+  }
+
   settings = worker.Settings {
     folder: options.store.path(),
     input: options.events?.path(),

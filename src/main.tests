@@ -845,3 +845,18 @@ test "--compact exits with 3 if there's no room to finish, even after a bad even
     expect scenarios.count_files_containing("version 3") == 0
   })
 }
+
+// Returns the parts of the store that have the text in one of their files.
+fn parts_with(text: Str) -> List<Text> {
+  back_up("").filter_map(((path, contents)) => {
+    if contents is some(held) and held.contains(text) { "{path.cut('/').0}" } else { none }
+  })
+}
+
+test "--popular decides which posts are shared and which are copied" with scenarios {
+  with_tool(() => {
+    expect run_command("run store --popular 2 --compact", input: crossing_events).exit_code == 0
+    expect parts_with("Shared") == ["journal", "shared"]
+    expect parts_with("Copied") == ["feeds-01", home_shard("cy"), "journal"]
+  })
+}
