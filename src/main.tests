@@ -860,3 +860,27 @@ test "--popular decides which posts are shared and which are copied" with scenar
     expect parts_with("Copied") == ["feeds-01", home_shard("cy"), "journal"]
   })
 }
+
+test "a drain cuts --compact short, and the next one finishes it" with scenarios {
+  with_tool(() => {
+    sim.set_max_delay(0ms)
+    input = post_to_crowd() + lines([:revise(:p, 3)], first: 66)
+    expect run_command("run store", input: input).exit_code == 0
+    running = start_command("run store --compact")
+    running.type_text(lines([:revise(:p, 1)], first: 67))
+    scenarios.wait(1s)
+    count_before = parts_with("version 3").size
+    scenarios.set_disk_fault(:slow(1s))
+    running.close_input()
+    expect becomes_true(5m, () => parts_with("version 3").size < count_before)
+    running.signal(:term)
+    expect running.wait_for_exit(5m) == 143
+    scenarios.set_disk_fault(:ok)
+
+    // The journal is compacted last.
+    expect parts_with("version 3").has("journal")
+
+    expect run_command("run store --compact").exit_code == 0
+    expect parts_with("version 3").is_empty() and readers_with_post().size == 64
+  })
+}
