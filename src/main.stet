@@ -18,8 +18,10 @@ import ./progress
 import ./store
 import ./worker
 
-// A whole shard is only ever read into memory while holding a permit.
+// A whole shard is only ever read into memory while holding a permit, and there's just one.
 claim before store.load_whole(_, _) inside semaphore.with_permit { true }
+claim before semaphore.Semaphore.new(permits) { permits == 1 }
+claim before semaphore.Semaphore.new(_) { semaphore.Semaphore.new never called }
 
 // Copies posts into followers' feeds.
 type Command =

@@ -50,5 +50,20 @@ def a_drain_cuts_it_short():
     assert shards_with_secret(), "the drain waited for every shard"
 
 
+def peak_memory(command):
+    _, status, usage = os.wait4(subprocess.Popen(command, stdin=subprocess.DEVNULL).pid, 0)
+    assert status == 0
+    return usage.ru_maxrss << 10
+
+
+def one_shard_is_in_memory_at_a_time():
+    extra = peak_memory(COMPACT) - peak_memory(COMPACT[:3])
+    assert not shards_with_secret()
+    shard = store_size() // 16
+    print(f"a shard has {shard >> 20} MB, and compacting took {extra >> 20} MB more than not")
+    assert extra < 2 * shard
+
+
 make_store()
 a_drain_cuts_it_short()
+one_shard_is_in_memory_at_a_time()
