@@ -20,6 +20,7 @@ A worker that copies new posts into followers' feeds in resumable chunks. It ser
   - `--chunk 500` is how many entries are written at a time to each shard of the store.
   - `--popular 10000` is how many followers it takes for an author's new posts to go in a shared list.
   - `--backfill 20` is how many posts a new follow brings in.
+  - `--compact` rewrites the store once work has settled, even after a bad event, so that no file holds a deleted post's text or text that an edit replaced. With no events, run `tmp/main run data --compact < /dev/null`. It took 13 s for a 2 GB store. Backups and the disk's freed blocks still have the old text.
 - `feed STORE READER` prints a feed, newest first.
 - `status STORE` prints the number of the latest event that was consumed, and how many feeds each unfinished post, deletion or link to a shared list has left. Like `feed`, it works while a worker is running.
 
@@ -33,12 +34,33 @@ Each event is a line of JSON. `seq` numbers them from 1 with no gaps, for the wh
 | `follow`, `unfollow`, `block`, `unblock` | `reader`, who does it, and `author` |
 | `visit` | `reader`, who is active now |
 
-**Stopping.** SIGTERM, SIGINT or SIGHUP drains the worker: it takes no more events, finishes the chunks that are under way, saves how far each post has spread, and ends by that signal. A kill or a power cut loses no work either, though the last few chunks may be written again. In each case, send the next run every event after the one that `status` reports, since what was waiting in a pipe is gone. Earlier ones are skipped, so it's safe to send the whole file again.
+**Stopping.** SIGTERM, SIGINT or SIGHUP drains the worker: it takes no more events, finishes the chunks that are under way, saves how far each post has spread, and ends by that signal, without waiting for any compaction. A kill or a power cut loses no work either, though the last few chunks may be written again. In each case, send the next run every event after the one that `status` reports, since what was waiting in a pipe is gone. Earlier ones are skipped, so it's safe to send the whole file again.
 
-**Exit codes.** 1 is for input that can't be read, or a bad or missing event. The worker settles what came before it, and goes no further. 2 is for a wrong command line, 3 for a store that's missing, in use or failing, and 4 for output that couldn't be written.
+**Exit codes.** 1 is for input that can't be read, or a bad or missing event. The worker settles what came before it, and goes no further. 2 is for a wrong command line, 3 for a store that's missing, refused, in use or failing, or a `--compact` that couldn't finish, and 4 for output that couldn't be written.
+
+## Lost parts and backups
+A store has 18 parts, each a folder: `journal`, `shared`, and `feeds-01` to `feeds-16`. To back it up, copy all of it while no worker is running.
+
+- If a part is missing or empty, `run` and `status` exit with 3 and name it. A store whose first run was cut short has lost nothing, and carries on.
+- `run` also refuses a shard that lacks writes which the journal counts as done, and a journal that lacks events which a shard has writes for. A refused run consumes nothing and creates nothing.
+- `feed` only needs the reader's own shard, and `shared` if their feed links to a list there. If one of those is missing or damaged, it exits with 3 and names it.
+
+**What can't be noticed.**
+- A whole store that's put back from an older copy. It shows posts that were deleted since, until it's sent the later events again. A store that has lost every part looks like a new one.
+- A part from another store, or from a copy of this one that has since been run separately, if its counts of chunks and events happen to fit.
+- Anything that went wrong under the first version of this program, which didn't number its chunks: a part that it replaced with an empty one, or an older copy that lacks only what it wrote. Nor can `--compact` erase a post that such a store still shows.
+- An older copy of a part, by `feed` or `status`. They show what it holds until you recover.
+- An older copy that lacks nothing, but dates from before a compaction. The feeds are right, but run `--compact` again to erase its text.
+
+**To recover,** stop any worker and do one of these. Nothing rebuilds a single part.
+1. Put the part back, if you have it as the last run left it.
+2. Replace the whole store with one backup, and send every event after the one that `status` then reports.
+3. Consume all of the events again into a new store, with the same `--backfill`.
+
+Stores from the first version open as they are, but that version can't read one that this one has written to.
 
 ## How it works
-Each event marks *slots* as stale, where a slot is the place of one item in one feed. Meanwhile a writer for each of the store's 17 shards takes chunks of stale slots, and writes whatever they should hold at that moment. If an event overtakes a chunk on its way, those slots stay in the backlog and are written again. A journal records the events and the settled slots. src/planner.stet and src/worker.stet are the places to start reading.
+Each event marks *slots* as stale, where a slot is the place of one item in one feed. Meanwhile a writer for each of the store's 17 shards takes chunks of stale slots, and writes whatever they should hold at that moment. If an event overtakes a chunk on its way, those slots stay in the backlog and are written again. A journal records the events, the settled slots and the number of each shard's latest chunk. src/planner.stet and src/worker.stet are the places to start reading.
 
 The worker keeps all follows and live posts in memory, and one shard at a time while it compacts that. A million follows take up to about 1 GB at the peak, and it wrote 4.5 million copies in 13 s on one core. Editing or deleting a copied post looks at all of its author's followers, and an unfollow looks at all of their posts.
 
@@ -51,7 +73,7 @@ The worker keeps all follows and live posts in memory, and one shard at a time w
 
 That proof stops at the disk. It supposes that a stored write stays stored, and that after a crash the journal brings back the planner as it was at its last sync or later.
 
-**Popular authors.** An author puts a new post in their shared list just when they have at least the threshold's number of followers. That the threshold they're given is `--popular` isn't proved.
+**Popular authors.** An author puts a new post in their shared list just when they have at least the threshold's number of followers. The worker is given `--popular` as that threshold. That it hands it on to each event is only tested.
 
 **The backlog.**
 - Its size is the number of slots that are waiting, and a run counts no unfinished work only if there are none.
@@ -62,7 +84,10 @@ That proof stops at the disk. It supposes that a stored write stays stored, and 
 **The worker.**
 - A line is skipped as a repeat just when the `seq` that's read from it has been consumed. Only the next event is consumed, and none after a line that was refused.
 - An event is added to the journal before it's consumed. A chunk is stored only after the journal has been synced, and is confirmed only after it has been stored. The journal is then told of just the slots that it settled. That the right bytes are written is only tested.
-- A whole shard is read for compaction only while holding a permit. That there's just one permit isn't proved, and slow/memory.py measures the memory by hand.
+- A whole shard is read for compaction only while holding a permit, and there's just one permit. The memory itself is only measured, by test/compaction.py and by hand with slow/memory.py.
+- No log is opened before the check for lost parts has passed, and a run doesn't report how it ended until the check that every part is there has passed. What those checks find on the disk is only tested.
+- No event is consumed and no chunk is written until the shards have been compared with the journal. That passes just when no shard's latest chunk has a lower number than the journal's, or follows an event that the journal lacks. Numbering the chunks in order, and reading the numbers back, is only tested.
+- With `--compact`, the last step for a log succeeds only if it compacted that log or the worker is draining. That every log gets this step, and that the text is then gone, is only tested.
 - Rebuilding an author or the backlog from its saved form succeeds, and loses no post, follow, block, waiting slot or reader's activity. Turning that form into bytes and back is only tested.
 
 These claims are about calls that return. None rules out a panic, or says that work ever settles.
@@ -70,8 +95,9 @@ These claims are about calls that return. None rules out a panic, or says that w
 ## What's only tested
 - That work settles, and that the running program's feeds match a plain model's. That includes how its tasks are put together: one writer for each shard, waking them when there's work, and passing on the options.
 - Reading events from JSON, loading a feed's shards, printing feeds, `status`, messages and exit codes.
-- Replaying the journal, the store's files, and draining. So is compaction, with feeds read meanwhile, that it erases deleted text, and that short runs don't let the files grow without bound.
-- Recovery from kills, power cuts and a failing disk, on a simulated machine, both while posts spread and while logs are compacted. The gate tries about a sixth of the possible single faults. test/load.py also stops and kills the real program.
+- Refusing a store that has lost a part or has an older copy of one, and opening one from the first version.
+- Replaying the journal, the store's files, and draining. So is compaction, with feeds read meanwhile, that it erases deleted text, that a drain doesn't wait for it, and that short runs don't let the files grow without bound.
+- Recovery from kills, power cuts and a failing disk, on a simulated machine, while a store is created, while posts spread and while logs are compacted. That includes that the store isn't refused afterwards. The gate tries about a ninth of the possible single faults. test/load.py also stops and kills the real program.
 
 ## What's checked at run time
 - A journal that lacks an event, or whose snapshot has authors and posts that disagree, is refused as damaged. So is a feed whose shard has a record that can't be read.
