@@ -20,16 +20,12 @@ fn size_of(path: Path) -> Int? {
   stat?.size
 }
 
-pub fn missing(root: Path, names: Str) -> error.Error {
-  failure(:missing, "the store at {root.display()} is missing {system.unquoted_line(names)}")
+fn missing(name: Str) -> error.Error {
+  error.with_subject(error.failed("this part of the store is missing", :missing, :app), name)
 }
 
-pub fn damaged(root: Path, name: Str) -> error.Error {
-  failure(:damaged, "{system.unquoted_line(name)} is damaged in the store at {root.display()}")
-}
-
-fn failure(cause: error.Cause, message: LogLine) -> error.Error {
-  error.failed(error.any_text(message), cause, :app)
+pub fn damaged(name: Str) -> error.Error {
+  error.with_subject(error.failed("this part of the store is damaged", :damaged, :app), name)
 }
 
 // This creates the log if it's missing, so first make sure that it hasn't been lost.
@@ -67,7 +63,7 @@ fn compact_hourly() {
 // Replays a log over a copy of `empty`, even while a worker is writing it.
 pub fn read<T: Copy>(root: Path, name: Str, empty: T, replay: fn(edit T, [u8]) -> Bool) -> T {
   loop {
-    if not exists(root, name) { fail missing(root, name) }
+    if not exists(root, name) { fail missing(name) }
 
     var state = copy empty
     wal.read("{root}/{name}", name, record => replay(edit state, record)) catch e {
@@ -76,9 +72,9 @@ pub fn read<T: Copy>(root: Path, name: Str, empty: T, replay: fn(edit T, [u8]) -
 
       // The library's own messages call every log "the journal".
       fail match e.cause {
-        :missing => missing(root, name)
-        :damaged => damaged(root, name)
-        else => failure(e.cause, "can't read {system.unquoted_line(name)}: {e.detail()}")
+        :missing => missing(name)
+        :damaged => damaged(name)
+        else => error.other("can't read {system.unquoted_line(name)}: {e.detail()}")
       }
     }
 

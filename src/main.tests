@@ -445,9 +445,11 @@ test "a store that has lost Bob's shard is refused" with scenarios {
   with_tool(() => {
     expect run_command("run store", input: lines(first_post)).exit_code == 0
     lose("feeds-01")
-    for command in ["status store", "run store", "run store", "feed store bob"] {
+    for command in ["status store", "run store", "run store"] {
       expect run_command(command) == refusal("the store at store is missing feeds-01")
     }
+
+    expect run_command("feed store bob") == refusal("feeds-01: this part of the store is missing")
   })
 }
 
@@ -467,7 +469,7 @@ test "a damaged shard is named to its own readers, and the others are served" wi
       scenarios.write_file("store/feeds-01/{file}", "damaged\n")
     }
 
-    expect run_command("feed store bob") == refusal("feeds-01 is damaged in the store at store")
+    expect run_command("feed store bob") == refusal("feeds-01: this part of the store is damaged")
     expect ids("cy") == "p"
   })
 }
@@ -515,9 +517,9 @@ test "whichever parts a store loses, it's refused and left alone, and no feed is
     for index, reader in Person.all {
       shown = run_command("feed store {reader.name}")
       if lost.has(home_shard(reader.name)) {
-        expect shown == refusal("the store at store is missing {home_shard(reader.name)}")
+        expect shown == refusal("{home_shard(reader.name)}: this part of the store is missing")
       } else if shown != feeds_before[index] {
-        expect lost.has("shared") and shown == refusal("the store at store is missing shared")
+        expect lost.has("shared") and shown == refusal("shared: this part of the store is missing")
       }
     }
   })
@@ -774,7 +776,7 @@ test "--compact erases deleted and replaced text, even after a bad event" with s
       scenarios.write_file("store/feeds-01/{file}", "damaged\n")
     }
 
-    expect run_command("feed store bob") == refusal("feeds-01 is damaged in the store at store")
+    expect run_command("feed store bob") == refusal("feeds-01: this part of the store is damaged")
     expect run_command("feed store cy") == CommandResult { stdout: shared }
   })
 }

@@ -35,7 +35,7 @@ pub fn check(folder: Path) -> Condition {
 // Fails unless the journal and every shard are there.
 pub fn check_whole(folder: Path) {
   lost = missing(folder)
-  if not lost.is_empty() { fail logs.missing(folder, lost.join(", ")) }
+  if not lost.is_empty() { fail refusal(folder, "is missing {lost.join(", ")}") }
 }
 
 // Fails unless the shards, whose latest chunks have these stamps, are in step with the journal. An
@@ -54,14 +54,17 @@ pub fn check_in_step(folder: Path, planner: Planner, stamps: [Stamp]) {
     if stamp.consumed > planner.community.consumed { ahead.push(store.log_name(shard)) }
   }
 
-  if behind.is_empty() and ahead.is_empty() { return }
-  problem = if behind.is_empty() {
-    "has a journal that's older than {ahead.join(", ")}"
-  } else {
-    "lacks writes to {behind.join(", ")} that its journal counts as done"
+  if not behind.is_empty() {
+    fail refusal(folder, "lacks writes to {behind.join(", ")} that its journal counts as done")
   }
 
-  fail error.other("the store at {folder.display()} {system.unquoted_line(problem)}")
+  if not ahead.is_empty() {
+    fail refusal(folder, "has a journal that's older than {ahead.join(", ")}")
+  }
+}
+
+fn refusal(folder: Path, problem: Str) -> error.Error {
+  error.other("the store at {folder.display()} {system.unquoted_line(problem)}")
 }
 
 fn missing(folder: Path) -> List<Text> {

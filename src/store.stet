@@ -31,7 +31,7 @@ pub fn open(folder: Path, shard: Shard) -> OpenShard {
     true
   })
 
-  chunk = bytes.try_decode<Chunk>(latest) else fail logs.damaged(folder, log_name(shard))
+  chunk = bytes.try_decode<Chunk>(latest) else fail logs.damaged(log_name(shard))
   OpenShard { log, stamp: chunk.stamp }
 }
 
