@@ -14,6 +14,9 @@ None.
 8. The worker never says "settled" over a store that has lost its journal or a shard.
 9. A kill, a power cut or a drain, at any moment, never leaves a store that's refused.
 10. After `run --compact` exits with 0, no file in the store holds a deleted post's text.
+11. Paging through my feed in either direction shows each post that stays in it exactly once, whatever is posted, edited, deleted or expired between pages.
+12. Once work settles, no feed holds an expired post. Every rule here treats one as deleted.
+13. An expiry never takes a post that's dated `before` or later, or one of its author's latest `keep`.
 
 ## Other rules
 - A block is one-way. If Bob blocks Ann, her posts leave his feed, but she can still follow him.
@@ -35,7 +38,11 @@ None.
 - A deleted post's text stays in the store's files, where no command shows it, until they're compacted. That happens as they grow, after each hour of a run, and at the end of `run --compact`. The first hour's compaction rewrites every file, so it also erases what earlier runs left.
 - A run finishes any compaction that's due before it ends, unless it's draining.
 - If `--compact` can't finish, the run exits with 3 and doesn't say "settled", even after a bad event. If a drain cuts it short, the run ends by that signal, and some files may not have been rewritten.
-- Feeds are never trimmed.
+- Only an `expire` trims feeds. It acts once, on the posts that came before it, so a post that arrives later spreads whatever its date. It makes nobody active.
+- `keep` counts all of an author's live posts, old or new, whether or not a given reader has them. If it's left out, it's the `--backfill` of the run that consumed the event. A `keep` of null is a bad event, since an expiry can't be undone.
+- `before` and a cursor's time are kept to the microsecond, like posting times.
+- Later events, even deletions, wait until an expiry has reached the last feed that it removes copies from. A drain doesn't wait.
+- A cursor needn't be one that was printed. Any time that a post could have, a slash and a `seq` from 1 will do. If `--after` is at or above `--before`, the page is empty.
 - A part counts as missing if either of its files, NAME.0 and NAME.1, is gone, or both are empty. That goes for a shard that has never been written to as well.
 - `run` also refuses a journal that lacks events which a shard has writes for, since it couldn't delete those posts. Only `run` compares the parts, so `status` and `feed` show an older copy as it is.
 - If a part is removed while a worker runs, it exits with 3 at its next write there, or else when it ends.
