@@ -12,6 +12,7 @@ import ./community { Policy }
 import ./feeds { Post, User }
 import ./journal
 import ./logs
+import ./pages { Cursor, Page }
 import ./parts
 import ./planner { Planner }
 import ./progress
@@ -40,15 +41,25 @@ data Run {
   compact: Bool,               // end by rewriting the store, to erase deleted and replaced text
 }
 
-data Feed { store: cli.File, reader: User }
+data Feed {
+  store: cli.File,
+  reader: User,
+  limit: pages.Limit?,  // print at most this many posts: the newest, or with --after the oldest
+  before: Cursor?,      // print only the posts below this place in the feed
+  after: Cursor?,       // print only the posts above this place in the feed
+}
+
 data Status { store: cli.File }
 
 Command is cli.Cli
 Status is cli.Cli { store as "STORE" }
 Run is cli.Cli { store as "STORE", events as "EVENTS" }
-Feed is cli.Cli { store as "STORE", reader as "READER" }
 
-data PrintedPost is Json { id: Str, author: Str, at: Moment, text: Str }
+Feed is cli.Cli {
+  store as "STORE", reader as "READER", before as "--before CURSOR", after as "--after CURSOR"
+}
+
+data PrintedPost is Json { id: Str, author: Str, at: Moment, text: Str, cursor: Cursor? }
 
 table Failure | exit_code: u8 {
   input       | 1
@@ -124,13 +135,16 @@ fn print_feed(options: Feed) -> u8 {
     return report(:store, e.operator_message())
   }
 
+  page = Page { limit: options.limit, before: options.before, after: options.after }
+  is_paged = page != Page {}
   io.with_stdout(
-    add => for post in posts {
+    add => for post in page.select(posts) {
       add(json.encode(PrintedPost {
         id: post.id,
         author: post.author,
         at: post.at,
         text: post.text,
+        cursor: if is_paged { Cursor.of(post) } else { none },
       }))
 
       add("\n")

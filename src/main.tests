@@ -886,3 +886,107 @@ test "a drain cuts --compact short, and the next one finishes it" with scenarios
     expect parts_with("version 3").is_empty() and readers_with_post().size == 64
   })
 }
+
+// Returns the id and the cursor of each post on the page.
+fn page_of(reader: Str, options: Str) -> List<(Text, Text)> {
+  printed = run_command("feed store {reader} {options}")
+  expect printed.exit_code == 0 and printed.stderr == ""
+  printed.stdout.lines().map(line => {
+    post = json.parse(line)
+    (post.at("id").text(), post.at("cursor").text())
+  })
+}
+
+// Ann's first post is copied, and with a threshold of 2 her others are shared.
+const dated_events = """
+  \{"seq": 1, "type": "follow", "reader": "bob", "author": "ann"}
+  \{"seq": 2, "type": "follow", "reader": "bob", "author": "dee"}
+  \{"seq": 3, "type": "post", "id": "d1", "author": "dee", "at": "2027-01-01T08:00:00Z", "text": "Quiet"}
+  \{"seq": 4, "type": "post", "id": "a1", "author": "ann", "at": "2027-01-02T09:00:00Z", "text": "Ancient"}
+  \{"seq": 5, "type": "follow", "reader": "cy", "author": "ann"}
+  \{"seq": 6, "type": "post", "id": "a2", "author": "ann", "at": "2027-01-03T09:00:00Z", "text": "Stale"}
+  \{"seq": 7, "type": "post", "id": "a3", "author": "ann", "at": "2027-01-04T09:00:00Z", "text": "Edge"}
+  \{"seq": 8, "type": "post", "id": "a4", "author": "ann", "at": "2027-01-05T09:00:00Z", "text": "Tie one"}
+  \{"seq": 9, "type": "post", "id": "d2", "author": "dee", "at": "2027-01-05T10:00:00+01:00", "text": "Tie two"}
+  \{"seq": 10, "type": "post", "id": "a5", "author": "ann", "at": "2027-01-06T09:00:00.000250Z", "text": "Fine"}
+
+  """
+
+test "a page's lines end with cursors, which any reader can use" with scenarios {
+  with_tool(() => {
+    expect run_command("run store --popular 2", input: dated_events).exit_code == 0
+    expect run_command("feed store bob --limit 2") == CommandResult {
+      stdout: """
+        \{"id":"a5","author":"ann","at":"2027-01-06T09:00:00.000250Z","text":"Fine","cursor":"2027-01-06T09:00:00.000250Z/10"}
+        \{"id":"d2","author":"dee","at":"2027-01-05T09:00:00.000Z","text":"Tie two","cursor":"2027-01-05T09:00:00.000Z/9"}
+
+        """,
+    }
+
+    tie = "2027-01-05T09:00:00.000Z/9"
+    expect page_of("cy", "--before {tie}").map(post => post.0) == ["a4", "a3", "a2", "a1"]
+    expect page_of("cy", "--after {tie}").map(post => post.0) == ["a5"]
+    expect page_of("cy", "--after {tie} --before {tie}").is_empty()
+    expect page_of("nobody", "--limit 1").is_empty()
+  })
+}
+
+test "a malformed cursor or limit is refused" with scenarios {
+  with_tool(() => {
+    expect run_command("run store", input: lines(first_post)).exit_code == 0
+    for options in ["--before 2027-01-05T09:00:00.000Z", "--after 9", "--limit 0", "--limit x"] {
+      result = run_command("feed store bob {options}")
+      expect result.exit_code == 2 and result.stdout == ""
+    }
+  })
+}
+
+test "a cursor is accepted even if its year isn't printed with four digits" with scenarios {
+  with_tool(() => {
+    input = lines(first_post + [:post(:q, :ann, 2)])
+      .replace("1970-01-01T00:00:01.000Z", "0000-01-01T00:00:00+01:00")
+      .replace("1970-01-01T00:00:02.000Z", "9999-12-31T23:59:59-01:00")
+    expect run_command("run store", input: input).exit_code == 0
+    (early, late) = ("-000001-12-31T23:00:00.000Z/2", "+010000-01-01T00:59:59.000Z/3")
+    expect page_of("bob", "--after {early}") == [("q", late)]
+    expect page_of("bob", "--before {late}") == [("p", early)]
+  })
+}
+
+test "paging either way shows each post that stays just once, whatever happens between pages" (
+  earlier: List<Step>,
+  between: [List<Step>; 3],
+  limit: Few,
+  is_catching_up: Bool,
+) with scenarios {
+  set_time_limit(120s)
+  with_tool(() => {
+    // The fixed steps give Bob a feed of several pages, with ties, copies and shared posts.
+    var history: List<Step> = [:follow(:bob, :ann), :follow(:bob, :cy), :post(:p, :ann, 2)]
+    history += [:follow(:cy, :ann), :post(:q, :ann, 2), :post(:r, :cy, 2), :post(:s, :cy, 1)]
+    history += earlier
+    expect run_command("run store --popular 2", input: lines(history)).exit_code == 0
+
+    var staying = ids("bob").words().map(id => "{id}"), shown = List<Text>(), turn = 0
+    var from = if is_catching_up { "--after 1969-01-01T00:00:00Z/1" } else { "" }
+    loop {
+      page = page_of("bob", "--limit {limit + 1} {from}")
+      if page.is_empty() { break }
+      on_page = page.map(post => post.0)
+      shown = if is_catching_up { on_page + shown } else { shown + on_page }
+      from = if is_catching_up { "--after {page[0].1}" } else { "--before {page[page.size - 1].1}" }
+
+      if between.get(turn) is some(steps) {
+        history.extend(steps)
+        expect run_command("run store --popular 2", input: lines(history)).exit_code == 0
+        now = ids("bob")
+        staying.retain(id => now.words().has(id))
+      }
+
+      turn += 1
+    }
+
+    expect Set.of(shown).size == shown.size
+    expect shown.filter(id => staying.has(id)) == staying
+  })
+}
