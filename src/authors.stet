@@ -7,6 +7,7 @@
 // A post is either copied or shared for all its life. So when an author crosses the popularity
 // threshold, either way, nothing has to be moved, and no reader gets a post by both routes.
 import sorted
+import ./events { Count }
 import ./feeds { Content, Feed, Item, Position, Post, PostId, Slot, User, Window }
 
 pub type Author {
@@ -155,6 +156,11 @@ pub spec fn Author.is_recent(self, id: PostId, count: Int) -> Bool {
     and @posts.values().count(other => other.position() > post.position()) < count
 }
 
+// True if the post is dated earlier than `before`, and isn't one of the author's latest `keep`.
+pub spec fn Author.is_expiring(self, id: PostId, before: Moment, keep: Int) -> Bool {
+  @posts.get(id) is some(post) and post.at < before and not @is_recent(id, keep)
+}
+
 // A follower gets each post in their window by just one route, and nobody else gets it by either.
 pub proof fn reaches_each_follower_once(author: Author, reader: User, id: PostId) {
   spec is_copied = author.wanted(copy_slot(reader, id)) is some(:post(_))
@@ -228,6 +234,20 @@ pub fn Author.delete(edit self, id: PostId) -> List<Slot> {
   @shared_posts.swap_remove(id)
   if @posts.swap_remove(id) is some(post) { _ = @timeline.remove(post.position()) }
   stale
+}
+
+// Returns the posts that an expiry takes.
+pub fn Author.expiring(self, before: Moment, keep: Count) -> List<PostId> {
+  claim every id: PostId { result.has(id) == @is_expiring(id, before, keep) }
+
+  oldest_kept = @oldest_of_latest(keep)
+  var ids = List<PostId>()
+  for entry in @timeline.iter() {
+    if entry.key.0 >= before or (oldest_kept is some(kept) and entry.key >= kept) { break }
+    ids.push(entry.value)
+  }
+
+  ids
 }
 
 pub spec fn changes_only_follow_of(reader: User, before: Author, after: Author) -> Bool {
@@ -343,7 +363,7 @@ fn Author.slots_of_follower(self, reader: User) -> List<Slot> {
 }
 
 // Returns the position of the oldest of the latest `count` posts.
-fn Author.oldest_of_latest(self, count: Size) -> Position? {
+fn Author.oldest_of_latest(self, count: Count) -> Position? {
   claim every id, post in @posts {
     @is_recent(id, count) == (result is some(from) and post.position() >= from)
   }

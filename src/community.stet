@@ -1,19 +1,19 @@
-// All the authors. It passes each event to the one that it concerns.
+// All the authors. It passes each event to those that it concerns.
 import bytes { Bytes }
 import ./authors { Author }
-import ./events { Event, NewPost, Pair }
+import ./events { Action, Count, Event, NewPost, Pair }
 import ./feeds { Content, Contents, Post, PostId, Slot, User }
 
 pub data Policy {
   popular_at: Int,  // An author with this many followers posts to a shared list.
-  backfill: Size,   // A new follow brings in this many posts.
+  backfill: Size,   // A new follow brings in this many posts, and by default an expiry keeps them.
 }
 
 pub type Community {
   pub readonly consumed: Int = 0,  // This is the number of the latest event.
   authors: Map<User, Author> = Map(),
   author_of: Map<PostId, User> = Map(),
-  pub readonly deleted: Set<PostId> = Set(),
+  pub readonly deleted: Set<PostId> = Set(),  // An expired post counts as deleted.
 }
   claim every id in @deleted { not @author_of.has(id) }
   claim every name, author in @authors { author.name == name }
@@ -51,6 +51,14 @@ pub spec fn Community.is_recent(self, id: PostId, count: Int) -> Bool {
   @author_of.get(id) is some(name)
     and @authors.get(name) is some(author)
     and author.is_recent(id, count)
+}
+
+// True if the action is an expiry that would take this post.
+pub spec fn Community.is_expiring(self, id: PostId, action: Action, policy: Policy) -> Bool {
+  action is :expire(expiry)
+    and @author_of.get(id) is some(name)
+    and @authors.get(name) is some(author)
+    and author.is_expiring(id, expiry.before, expiry.keep else policy.backfill)
 }
 
 // Returns what this slot should hold once work settles.
@@ -93,7 +101,8 @@ pub fn Community.apply(edit self, event: Event, policy: Policy) -> List<Slot> {
   claim every slot: Slot { @wanted(slot) == (old self).wanted(slot) or result.has(slot) }
   claim every id: PostId {
     is_deleted_now = event.action is :delete(deletion) and deletion.id == id
-    @deleted.has(id) == ((old @deleted).has(id) or is_deleted_now)
+    is_expired_now = (old self).is_expiring(id, event.action, policy)
+    @deleted.has(id) == ((old @deleted).has(id) or is_deleted_now or is_expired_now)
   }
 
   // A block lasts until that reader lifts it.
@@ -158,6 +167,7 @@ pub fn Community.apply(edit self, event: Event, policy: Policy) -> List<Slot> {
       []
     }
     :visit(_) => []
+    :expire(expiry) => @expire(expiry.before, expiry.keep else policy.backfill)
   }
 }
 
@@ -183,4 +193,11 @@ fn Community.delete(edit self, id: PostId) -> List<Slot> {
   name = @author_of.swap_remove(id)
   @deleted.add(id)
   @authors[name else return []].delete(id)
+}
+
+fn Community.expire(edit self, before: Moment, keep: Count) -> List<Slot> {
+  var ids = List<PostId>(), stale = List<Slot>()
+  for _, author in @authors { ids.append(author.expiring(before, keep)) }
+  for id in ids { stale.append(@delete(id)) }
+  stale
 }

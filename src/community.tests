@@ -37,3 +37,42 @@ test "a deleted post doesn't come back, even if its deletion came first" {
   steps += [:post(:p, :ann, 1), :revise(:p, 2), :post(:q, :ann, 1)]
   expect check(steps, usual).slots.is_empty()
 }
+
+// Bob follows Ann and Cy. Ann's q and r are tied, and Cy has only the oldest post.
+fn bobs_feed_after(later: [Step]) -> Text {
+  var steps: List<Step> = [:follow(:bob, :ann), :follow(:bob, :cy), :post(:t, :cy, 0)]
+  steps += [:post(:s, :ann, 3), :post(:q, :ann, 2), :post(:r, :ann, 2), :post(:p, :ann, 1)]
+  policy = Policy { popular_at: each(1, 9), backfill: 2 }
+  check(steps + later, policy).view("bob").map(post => post.id).join(" ")
+}
+
+test "an expiry takes only what's dated strictly earlier" {
+  expect bobs_feed_after([:expire(2, 0)]) == "s r q"
+}
+
+test "an expiry keeps each author's latest live posts, old or new, in feed order" {
+  (steps, left): (List<Step>, Str) = each(
+    ([:expire(3, 1)], "s t"),
+    ([:expire(3, 2)], "s r t"),
+    ([:expire(3, none)], "s r t"),
+    ([:delete(:s), :expire(3, 2)], "r q t"),
+  )
+  expect bobs_feed_after(steps) == left
+}
+
+test "an expired post isn't brought back by its id, an edit or a follow" {
+  var steps: List<Step> = [:expire(3, 0), :post(:p, :ann, 3), :revise(:q, 1), :delete(:r)]
+  steps += [:unfollow(:bob, :ann), :follow(:bob, :ann)]
+  expect bobs_feed_after(steps) == "s"
+}
+
+test "an expiry acts once, so a later post spreads whatever its date, and a kept one stays" {
+  steps: List<Step> = [
+    :follow(:bob, :ann),
+    :post(:p, :ann, 1),
+    :expire(3, 1),
+    :post(:q, :ann, 0),
+    :post(:r, :ann, 3),
+  ]
+  expect check(steps, usual).view("bob").map(post => post.id).join(" ") == "r p q"
+}

@@ -17,12 +17,19 @@ pub type Action =
   | block(Pair)
   | unblock(Pair)
   | visit(Visit)
+  | expire(Expiry)
 
 pub data NewPost { id: PostId, author: User, at: Moment, text: Text }
 pub data Revision { id: PostId, text: Text }
 pub data Deletion { id: PostId }
 pub data Pair { reader: User, author: User }
 pub data Visit { reader: User }
+
+// Posts that are dated earlier than `before` expire, apart from each author's latest `keep`.
+pub data Expiry { before: Moment, keep: Count? }
+pub type Count = Int where it >= 0
+
+pub Expiry is Json { null_is_none = false }
 
 pub Action is Json {
   tag = :member("type")
@@ -53,6 +60,7 @@ fn check_names(line: [u8], action: Action) {
     :revise(_) | :delete(_) => check_strictly<Deletion>(line)
     :follow(_) | :unfollow(_) | :block(_) | :unblock(_) => check_strictly<Pair>(line)
     :visit(_) => check_strictly<Visit>(line)
+    :expire(_) => {}
   }
 }
 
@@ -88,6 +96,6 @@ pub fn Action.actor(self) -> read User? {
     :post(post) => post.author
     :follow(pair) | :unfollow(pair) | :block(pair) | :unblock(pair) => pair.reader
     :visit(visit) => visit.reader
-    :revise(_) | :delete(_) => none
+    :revise(_) | :delete(_) | :expire(_) => none
   }
 }

@@ -18,6 +18,11 @@ test "each kind of event is read" {
     (`"type":"block","reader":"bob","author":"ann"`, :block(pair)),
     (`"author":"ann","type":"unblock","reader":"bob"`, :unblock(pair)),
     (`"type":"visit","reader":"bob","device":"phone"`, :visit(Visit { reader: "bob" })),
+    (`"type":"expire","before":"1970-01-01T00:01:00Z"`, :expire(Expiry { before: at, keep: none })),
+    (
+      `"type":"expire","before":"1970-01-01T00:01:00Z","keep":0`,
+      :expire(Expiry { before: at, keep: 0 }),
+    ),
   ]
 
   for (members, action) in cases {
@@ -30,10 +35,19 @@ test "a bad event is refused with the reason" {
   expect problem(`{"seq":0,"type":"visit","reader":"bob"}`) == `"seq": must be at least 1`
   expect problem(`{"seq":1,"type":"visit","reader":""}`) == `"reader": can't be empty`
   expect problem(`{"seq":1,"type":"like"}`)
-    == `"type": must be post, edit, delete, follow, unfollow, block, unblock or visit`
+    == `"type": must be post, edit, delete, follow, unfollow, block, unblock, visit or expire`
   expect problem(`{"seq":1,"type":"post","id":"a","author":"ann","at":"noon","text":""}`)
     == `"at": must be a date and time, such as 2026-01-02T03:04:05Z`
   expect problem(`{"seq":1,"type":"visit","rea`) == "must be JSON, but ends too soon"
+}
+
+test "an expiry with a bad time or count is refused" {
+  start = `{"seq":1,"type":"expire"`
+  before = each("", `,"before":null`, `,"before":5`, `,"before":"2027-01-01"`)
+  expect problem(start + before + "}").starts_with(`"before": `)
+  keep = each("-1", "1.5", `"5"`, "null", "true", "[]")
+  expect problem(start + `,"before":"2027-01-01T00:00:00Z","keep":` + keep + "}")
+    .starts_with(`"keep": `)
 }
 
 test "an event that has been consumed is skipped, whatever it says" {

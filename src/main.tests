@@ -990,3 +990,69 @@ test "paging either way shows each post that stays just once, whatever happens b
     expect shown.filter(id => staying.has(id)) == staying
   })
 }
+
+test "old posts expire, their text is erased, and pages carry on across the gap" with scenarios {
+  with_tool(() => {
+    expect run_command("run store --popular 2", input: dated_events).exit_code == 0
+    first_expiry = """
+      \{"seq": 11, "type": "delete", "id": "d2"}
+      \{"seq": 12, "type": "post", "id": "a6", "author": "ann", "at": "2027-01-07T09:00:00Z", "text": "Newest"}
+      \{"seq": 13, "type": "expire", "before": "2027-01-04T09:00:00Z"}
+      \{"seq": 14, "type": "post", "id": "a1", "author": "ann", "at": "2027-01-06T12:00:00Z", "text": "Again"}
+      \{"seq": 15, "type": "edit", "id": "a2", "text": "Revived"}
+      \{"seq": 16, "type": "post", "id": "a0", "author": "ann", "at": "2027-01-01T00:00:00Z", "text": "Late"}
+      """
+    expect run_command("run store --popular 2 --backfill 2 --compact", input: first_expiry)
+      == CommandResult { stderr: "fanout: settled after event 16\n" }
+    for text in ["Ancient", "Stale"] { expect scenarios.count_files_containing(text) == 0 }
+
+    expect page_of("bob", "--limit 5 --before 2027-01-05T09:00:00.000Z/9") == [
+      ("a4", "2027-01-05T09:00:00.000Z/8"),
+      ("a3", "2027-01-04T09:00:00.000Z/7"),
+      ("d1", "2027-01-01T08:00:00.000Z/3"),
+      ("a0", "2027-01-01T00:00:00.000Z/16"),
+    ]
+    expect page_of("cy", "--limit 2 --after 2027-01-04T09:00:00.000Z/7")
+      == [("a5", "2027-01-06T09:00:00.000250Z/10"), ("a4", "2027-01-05T09:00:00.000Z/8")]
+
+    later_expiries = """
+      \{"seq": 17, "type": "expire", "before": "2027-01-08T00:00:00Z", "keep": 3}
+      \{"seq": 18, "type": "expire", "before": "2027-01-02T00:00:00Z", "keep": 0}
+      \{"seq": 19, "type": "follow", "reader": "eve", "author": "ann"}
+      \{"seq": 20, "type": "follow", "reader": "eve", "author": "dee"}
+      \{"seq": 21, "type": "expire", "before": "2027-01-08T00:00:00Z", "keep": -1}
+      """
+    expect run_command("run store", input: later_expiries) == CommandResult {
+      exit_code: 1,
+      stderr: "fanout: settled after event 20\nfanout: line 5: \"keep\": must be at least 0\n",
+    }
+
+    expect run_command("feed store eve") == CommandResult {
+      stdout: """
+        \{"id":"a6","author":"ann","at":"2027-01-07T09:00:00.000Z","text":"Newest"}
+        \{"id":"a5","author":"ann","at":"2027-01-06T09:00:00.000250Z","text":"Fine"}
+        \{"id":"a4","author":"ann","at":"2027-01-05T09:00:00.000Z","text":"Tie one"}
+
+        """,
+    }
+  })
+}
+
+test "an expiry keeps the --backfill of its own run, even when a later run replays it"
+    with scenarios {
+  with_tool(() => {
+    steps = first_post + [:post(:q, :ann, 2), :expire(3, none), :follow(:cy, :ann)]
+    expect run_command("run store --backfill 1", input: lines(steps[..4])).exit_code == 0
+    expect run_command("run store --backfill 2", input: lines(steps)).exit_code == 0
+    expect ids("bob") == "q" and ids("cy") == "q"
+  })
+}
+
+test "a post in a store from the first version can be paged and expired" with scenarios {
+  with_tool(() => {
+    write_first_version_store()
+    expect page_of("bob", "--limit 1") == [("p", "1970-01-01T00:00:01.000Z/2")]
+    expect run_command("run store", input: lines([:expire(2, 0)], first: 3)).exit_code == 0
+    expect ids("bob") == ""
+  })
+}

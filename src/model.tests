@@ -1,6 +1,6 @@
 // A plain model of what each reader should see once work settles. It knows nothing of slots,
 // windows, chunks or popularity, and calls none of the program's code.
-import ./events { Action, Deletion, NewPost, Pair, Revision, Visit }
+import ./events { Action, Deletion, Expiry, NewPost, Pair, Revision, Visit }
 import ./feeds { Post, User }
 
 // There are only a few of each, so that generated steps often concern the same ones.
@@ -17,6 +17,7 @@ pub type Step =
   | block(reader: Person, author: Person)
   | unblock(reader: Person, author: Person)
   | visit(Person)
+  | expire(before: Few, keep: Few?)
 
 pub fn Step.action(self) -> Action {
   match self {
@@ -31,6 +32,7 @@ pub fn Step.action(self) -> Action {
     :block(reader, author) => :block(pair(reader, author))
     :unblock(reader, author) => :unblock(pair(reader, author))
     :visit(reader) => :visit(Visit { reader: reader.name })
+    :expire(second, keep) => :expire(Expiry { before: Moment.from_seconds(second), keep })
   }
 }
 
@@ -72,7 +74,18 @@ pub fn Model.apply(edit self, action: Action) {
     }
     :unblock(block) => @blocks.swap_remove(block)
     :visit(_) => {}
+    :expire(expiry) => @expire(expiry.before, expiry.keep else @backfill)
   }
+}
+
+fn Model.expire(edit self, before: Moment, keep: Int) {
+  var kept = List<Post>()
+  for index, post in @posts {
+    newer = @posts[..index].count(other => other.author == post.author)
+    if post.at >= before or newer < keep { kept.push(post) }
+  }
+
+  @posts = kept
 }
 
 fn Model.add_post(edit self, new: NewPost) {
@@ -89,5 +102,5 @@ pub fn Model.feed(self, reader: User) -> List<Post> {
   })
 }
 
-// Returns none if there's no such post, or it has been deleted.
+// Returns none if there's no such post, or it has been deleted or has expired.
 pub fn Model.text_of(self, id: Str) -> Text? { @posts.first_where(post => post.id == id)?.text }

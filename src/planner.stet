@@ -35,7 +35,7 @@ pub fn Planner.consume(edit self, event: Event, policy: Policy) {
       :post(post) => post.author == user
       :follow(pair) | :unfollow(pair) | :block(pair) | :unblock(pair) => pair.reader == user
       :visit(visit) => visit.reader == user
-      :revise(_) | :delete(_) => false
+      :revise(_) | :delete(_) | :expire(_) => false
     }
 
     @backlog.activity(user) == if is_active { event.seq } else { (old @backlog).activity(user) }

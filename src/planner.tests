@@ -107,6 +107,13 @@ test "a deletion chases a post that's still spreading" {
   expect rig.store.slots.is_empty()
 }
 
+test "an expiry chases a post that's still spreading" {
+  var rig = half_spread()
+  rig.consume([:expire(2, 0)])
+  rig.settle()
+  expect rig.store.slots.is_empty()
+}
+
 test "a block catches a copy that's on its way" {
   var rig = half_spread()
   rig.consume([:block(:bob, :ann)])
