@@ -9,6 +9,7 @@
 import sorted
 import ./events { Count }
 import ./feeds { Content, Feed, Item, Position, Post, PostId, Slot, User, Window }
+import ./sweeps { Batch, Stale }
 
 pub type Author {
   pub readonly name: User,
@@ -231,12 +232,43 @@ pub fn Author.delete(edit self, id: PostId) -> List<Slot> {
   claim every feed: Feed { @wanted(Slot { feed, item: :post(id) }) is none }
 
   stale = @slots_of_post(id)
-  @shared_posts.swap_remove(id)
-  if @posts.swap_remove(id) is some(post) { _ = @timeline.remove(post.position()) }
+  @forget(id)
   stale
 }
 
-// Returns the posts that an expiry takes.
+// Deletes a post whose slots the caller has already noted.
+pub fn Author.forget(edit self, id: PostId) {
+  claim changes_only_post(id, old self, self)
+  claim not @posts.has(id)
+  claim every slot: Slot {
+    @wanted(slot) == if slot.item == :post(id) { none } else { (old self).wanted(slot) }
+  }
+
+  @shared_posts.swap_remove(id)
+  if @posts.swap_remove(id) is some(post) { _ = @timeline.remove(post.position()) }
+}
+
+// Adds every slot that should hold one of these posts, without listing the copies.
+pub fn Author.note_slots(self, ids: [PostId], edit stale: Stale) {
+  claim every slot: Slot {
+    is_held = slot.item is :post(id) and ids.has(id) and @wanted(slot) is not none
+    if is_held or (old stale).has(slot) { stale.has(slot) }
+  }
+
+  // The newest go first, since more windows cover those.
+  var copied: Batch = Map()
+  for id in reverse ids {
+    if @shared_posts.has(id) {
+      stale.slots.push(shared_slot(@name, id))
+    } else {
+      copied[id] = @posts[id].position()
+    }
+  }
+
+  stale.sweep.add(copied, @followers)
+}
+
+// Returns the posts that an expiry takes, oldest first.
 pub fn Author.expiring(self, before: Moment, keep: Count) -> List<PostId> {
   claim every id: PostId { result.has(id) == @is_expiring(id, before, keep) }
 

@@ -1,19 +1,30 @@
 // The slots that still have to be written, and the order to write them in.
+//
+// Most are listed one by one. An expiry's stay in a sweep, and a feed's are only listed once the
+// first of them has been written. Until then one is listed, to hold the feed's place in its queue.
 import sorted
 import ./feeds { Feed, Item, Shard, Slot, User, shard_count }
+import ./sweeps { Sweep }
 
 // The feed with the lowest turn goes first.
 type Turn = (Int, User)
 type Queue = sorted.SortedMap<Turn, Feed>
 
 pub type Backlog {
-  pub readonly size: Int = 0,
+  pub readonly size: Int = 0,  // This counts the slots that are listed.
   waiting: Map<Feed, Set<Item>> = Map(),
   last_active: Map<User, Int> = Map(),  // This has the number of each user's latest event.
   queues: List<Queue>,                  // Each shard has one, of its feeds in `waiting`.
+  sweep: Sweep = Sweep.new(),
 }
   claim @size == @waiting.values().sum(items => items.size)
   claim every _, items in @waiting { not items.is_empty() }
+  claim every slot: Slot {
+    if @sweep.has(slot) {
+      @waiting.get(slot.feed) is some(items)
+        and any item in items { @sweep.has(Slot { feed: slot.feed, item }) }
+    }
+  }
   claim @queues.size == shard_count and every queue in @queues { queue.is_valid() }
   claim every feed, _ in @waiting { @queues[feed.shard()].get(turn(@last_active, feed)) == feed }
   claim every shard, queue in @queues {
@@ -29,14 +40,17 @@ pub fn Backlog.new() -> Backlog {
   Backlog { queues: List.filled_by(shard_count, _ => sorted.SortedMap.new()) }
 }
 
-pub data SavedBacklog { last_active: Map<User, Int>, slots: List<Slot> }
+pub data SavedBacklog { last_active: Map<User, Int>, slots: List<Slot>, sweep: Sweep = Sweep.new() }
 
 pub Backlog is StandIn {
-  fn stand_in(self) -> SavedBacklog { SavedBacklog { last_active: @last_active, slots: @slots() } }
+  fn stand_in(self) -> SavedBacklog {
+    SavedBacklog { last_active: @last_active, slots: @listed_slots(), sweep: @sweep }
+  }
 
   fn from_stand_in(take saved: SavedBacklog) -> Backlog? {
     var backlog = Backlog { ..Backlog.new(), last_active: take saved.last_active }
     backlog.add_all(saved.slots)
+    backlog.add_sweep(take saved.sweep)
     backlog
   }
 }
@@ -47,12 +61,14 @@ pub proof fn loads_as_saved(backlog: Backlog) {
     and every user: User { loaded.activity(user) == backlog.activity(user) }
 }
 
-pub fn Backlog.slots(self) -> List<Slot> {
-  claim every slot: Slot { result.has(slot) == @has(slot) }
+pub fn Backlog.listed_slots(self) -> List<Slot> {
+  claim every slot: Slot { result.has(slot) == @is_listed(slot) }
 
   var slots = List<Slot>()
   for feed, items in @waiting {
-    invariant every slot: Slot { slots.has(slot) == (@has(slot) and not _rest.has(slot.feed)) }
+    invariant every slot: Slot {
+      slots.has(slot) == (@is_listed(slot) and not _rest.has(slot.feed))
+    }
 
     spec earlier = slots
     for item in items {
@@ -68,8 +84,42 @@ pub fn Backlog.slots(self) -> List<Slot> {
   slots
 }
 
-pub fn Backlog.has(self, slot: Slot) -> Bool {
+pub fn Backlog.has(self, slot: Slot) -> Bool { @is_listed(slot) or @sweep.has(slot) }
+
+fn Backlog.is_listed(self, slot: Slot) -> Bool {
   @waiting.get(slot.feed) is some(items) and items.has(slot.item)
+}
+
+pub fn Backlog.is_sweeping(self) -> Bool { not @sweep.is_empty() }
+
+// Returns how many slots are waiting, listed or not. This is slow during a sweep.
+pub fn Backlog.count(self) -> Int {
+  claim (result == 0) == every slot: Slot { not @has(slot) }
+
+  proof is_empty_at_size_zero(self)
+  @size + @sweep.feeds().sum(feed => @unlisted_items(feed).size)
+}
+
+// Returns how many feeds each item is waiting in.
+pub fn Backlog.count_by_item(self) -> Map<Item, Int> {
+  var counts = Map<Item, Int>()
+  for feed, items in @waiting {
+    for item in items { counts.increment(item) }
+    for item in @unlisted_items(feed) { counts.increment(item) }
+  }
+
+  counts
+}
+
+fn Backlog.unlisted_items(self, feed: Feed) -> List<Item> {
+  claim every item: Item {
+    slot = Slot { feed, item }
+    result.has(item) == (@has(slot) and not @is_listed(slot))
+  }
+
+  var items = @sweep.items(feed)
+  if @waiting.get(feed) is some(listed) { items.retain(item => not listed.has(item)) }
+  items
 }
 
 pub fn Backlog.add(edit self, slot: Slot) {
@@ -89,8 +139,35 @@ pub fn Backlog.add_all(edit self, slots: [Slot]) {
   for slot in slots { @add(slot) }
 }
 
+// There's one sweep at a time, so this lists all that's left of an earlier one.
+pub fn Backlog.add_sweep(edit self, take sweep: Sweep) {
+  claim every slot: Slot { @has(slot) == ((old self).has(slot) or sweep.has(slot)) }
+
+  if sweep.is_empty() { return }
+  for feed in @sweep.feeds() { @list_swept(feed) }
+  for feed in sweep.feeds() {
+    for item in sweep.items(feed, 1) { @add(Slot { feed, item }) }
+  }
+
+  @sweep = sweep
+}
+
+// Moves the feed's slots from the sweep to the list.
+fn Backlog.list_swept(edit self, feed: Feed) {
+  claim every slot: Slot { @has(slot) == (old self).has(slot) }
+  claim every slot: Slot {
+    @sweep.has(slot) == ((old @sweep).has(slot) and slot.feed != feed)
+  }
+
+  for item in @sweep.items(feed) { @add(Slot { feed, item }) }
+  @sweep.remove(feed)
+}
+
 pub fn Backlog.remove(edit self, slot: Slot) {
   claim every other: Slot { @has(other) == ((old self).has(other) and other != slot) }
+
+  // Not for just any slot, or the chunks that an expiry overtook could list thousands of feeds.
+  if @sweep.has(slot) { @list_swept(slot.feed) }
 
   edit items = @waiting.get(slot.feed) else return
   if items.swap_remove(slot.item) { @size -= 1 }
@@ -188,27 +265,34 @@ pub fn Backlog.first(self, shard: Shard, count: Int) -> List<Slot> {
       @activity(entry.value.owner()) >= @activity(entries[at].value.owner())
     }
 
-    spec before = slots
-    items = @waiting[entry.value]
-    for item in items {
-      invariant slots.size <= max(count, 0)
-      invariant before.is_prefix_of(slots)
-      invariant every at in before.size..slots.size {
-        slots[at].feed == entry.value and @has(slots[at])
-      }
-
-      invariant every other in items {
-        _rest.has(other) or slots.has(Slot { feed: entry.value, item: other })
-      }
-
-      if slots.size >= count { return slots }
-      slots.push(Slot { feed: entry.value, item })
-    }
+    @push_slots(entry.value, count, edit slots)
+    if slots.size >= count { return slots }
 
     spec done += 1
   }
 
   slots
+}
+
+// Pushes the feed's slots, until there are `count` in all.
+fn Backlog.push_slots(self, feed: Feed, count: Int, edit slots: List<Slot>) {
+  require @waiting.has(feed)
+  claim (old slots).is_prefix_of(slots) and slots.size <= max(count, (old slots).size)
+  claim every at in (old slots).size..slots.size { slots[at].feed == feed and @has(slots[at]) }
+  claim slots.size >= count or every item: Item {
+    if @has(Slot { feed, item }) { slots.has(Slot { feed, item }) }
+  }
+
+  for item in @waiting[feed] {
+    if slots.size >= count { return }
+    slots.push(Slot { feed, item })
+  }
+
+  if not @is_sweeping() { return }
+  for item in @unlisted_items(feed) {
+    if slots.size >= count { return }
+    slots.push(Slot { feed, item })
+  }
 }
 
 // The size is 0 just when nothing is waiting.

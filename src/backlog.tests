@@ -1,3 +1,5 @@
+import bytes
+import ./feeds { Window }
 import ./model { Few, Id }
 
 // These readers' feeds are all in one shard, except for the last.
@@ -8,11 +10,22 @@ table Reader | user: User {
   elsewhere  | "bob"
 }
 
-type Step = add(Reader, Id) | remove(Reader, Id) | visit(Reader)
+type Step = add(Reader, Id) | remove(Reader, Id) | visit(Reader) | sweep(List<Reader>, List<Id>)
 
 fn slot_of(reader: Reader, id: Id) -> Slot {
   Slot { feed: :home(reader.user), item: :post(id.name) }
 }
+
+fn sweep_of(readers: [Reader], ids: [Id]) -> Sweep {
+  var sweep = Sweep.new()
+  sweep.add(
+    Map.of(ids, id => (slot_id(id), (Moment.epoch(), 1))),
+    Map.of(readers, reader => (reader.user, Window { after: 0, oldest: none })),
+  )
+  sweep
+}
+
+fn slot_id(id: Id) -> feeds.PostId { id.name }
 
 const crowded = Feed.home(Reader.first.user).shard()
 
@@ -50,9 +63,14 @@ test "no slot is served ahead of a more active reader's" (steps: List<Step>, cou
         visits.push(reader.user)
         backlog.note_activity(reader.user, visits.size)
       }
+      :sweep(readers, ids) => {
+        backlog.add_sweep(sweep_of(readers, ids))
+        for reader in readers { waiting.extend(ids.map(id => slot_of(reader, id))) }
+      }
     }
 
-    expect backlog.size == waiting.size
+    expect backlog.count() == waiting.size
+    if not backlog.is_sweeping() { expect backlog.size == waiting.size }
     here = waiting.filter(slot => slot.feed.shard() == crowded)
     served = Set.of(backlog.first(crowded, count))
     expect served.size == min(count, here.size) and here.has_all(served)
@@ -64,4 +82,20 @@ test "no slot is served ahead of a more active reader's" (steps: List<Step>, cou
 
 fn latest_visit(visits: [User], slot: Slot) -> Int {
   visits.find_last_where(user => user == slot.feed.owner()) else -1
+}
+
+test "a feed's part of a sweep is listed only once some of it has been written" {
+  var backlog = Backlog.new()
+  backlog.add(slot_of(:second, :t))
+  backlog.add_sweep(sweep_of(Reader.all, [:p, :q, :r]))
+  backlog.remove(slot_of(:second, :t))
+  expect backlog.size == 4 and backlog.count() == 12
+
+  backlog.remove(slot_of(:first, :q))
+  expect backlog.size == 5 and backlog.count() == 11
+
+  // Nothing is left of the posts afterwards.
+  for reader in Reader.all { backlog.remove(slot_of(reader, :p)) }
+  expect backlog.stand_in().sweep.is_empty() and backlog.size == 7
+  expect bytes.encode(backlog.stand_in().sweep) == bytes.encode(Sweep.new())
 }

@@ -3,6 +3,7 @@ import bytes { Bytes }
 import ./authors { Author }
 import ./events { Action, Count, Event, NewPost, Pair }
 import ./feeds { Content, Contents, Post, PostId, Slot, User }
+import ./sweeps { Stale }
 
 pub data Policy {
   popular_at: Int,  // An author with this many followers posts to a shared list.
@@ -95,7 +96,7 @@ pub proof fn shows_what_is_due(community: Community, store: Contents, reader: Us
 }
 
 // Returns the slots that the event makes stale.
-pub fn Community.apply(edit self, event: Event, policy: Policy) -> List<Slot> {
+pub fn Community.apply(edit self, event: Event, policy: Policy) -> Stale {
   require event.seq - 1 == @consumed
   claim @consumed == event.seq
   claim every slot: Slot { @wanted(slot) == (old self).wanted(slot) or result.has(slot) }
@@ -155,7 +156,7 @@ pub fn Community.apply(edit self, event: Event, policy: Policy) -> List<Slot> {
   }
 
   @consumed = event.seq
-  match event.action {
+  slots = match event.action {
     :post(post) => @publish(post, event.seq, policy.popular_at)
     :revise(revision) => @revise(revision.id, revision.text)
     :delete(deletion) => @delete(deletion.id)
@@ -167,8 +168,10 @@ pub fn Community.apply(edit self, event: Event, policy: Policy) -> List<Slot> {
       []
     }
     :visit(_) => []
-    :expire(expiry) => @expire(expiry.before, expiry.keep else policy.backfill)
+    :expire(expiry) => return @expire(expiry.before, expiry.keep else policy.backfill)
   }
+
+  Stale { slots }
 }
 
 fn Community.author(edit self, name: User) -> edit Author {
@@ -195,9 +198,19 @@ fn Community.delete(edit self, id: PostId) -> List<Slot> {
   @authors[name else return []].delete(id)
 }
 
-fn Community.expire(edit self, before: Moment, keep: Count) -> List<Slot> {
-  var ids = List<PostId>(), stale = List<Slot>()
-  for _, author in @authors { ids.append(author.expiring(before, keep)) }
-  for id in ids { stale.append(@delete(id)) }
+fn Community.expire(edit self, before: Moment, keep: Count) -> Stale {
+  var ids = List<PostId>(), stale = Stale {}
+  for _, author in @authors {
+    expiring = author.expiring(before, keep)
+    author.note_slots(expiring, edit stale)
+    ids.append(expiring)
+  }
+
+  for id in ids { @forget(id) }
   stale
+}
+
+fn Community.forget(edit self, id: PostId) {
+  if @author_of.swap_remove(id) is some(name) { @authors[name].forget(id) }
+  @deleted.add(id)
 }

@@ -6,9 +6,10 @@ fn check(steps: [Step], policy: Policy) -> Contents {
   var community = Community.new(), store = Contents {}, model = Model.new(policy.backfill)
   for step in steps {
     model.apply(step.action())
-    for slot in community.apply(Event { seq: model.seq, action: step.action() }, policy) {
-      store.apply(Write { slot, content: community.wanted(slot) })
-    }
+    stale = community.apply(Event { seq: model.seq, action: step.action() }, policy)
+    swept =
+      stale.sweep.feeds().flat_map(feed => stale.sweep.items(feed).map(item => Slot { feed, item }))
+    for slot in stale.slots + swept { store.apply(Write { slot, content: community.wanted(slot) }) }
 
     for reader in Person.all { expect store.view(reader.name) == model.feed(reader.name) }
   }

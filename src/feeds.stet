@@ -17,8 +17,10 @@ pub fn Post.position(self) -> Position { (@at, @seq) }
 // earlier ones from `oldest` on.
 pub data Window { after: Int, oldest: Position? }
 
-pub fn Window.covers(self, post: Post) -> Bool {
-  post.seq > @after or (@oldest is some(oldest) and post.position() >= oldest)
+pub fn Window.covers(self, post: Post) -> Bool { @covers_position(post.position()) }
+
+pub fn Window.covers_position(self, position: Position) -> Bool {
+  position.1 > @after or (@oldest is some(oldest) and position >= oldest)
 }
 
 // Each reader has a home feed, and a popular author also has a shared list.

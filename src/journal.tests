@@ -39,7 +39,7 @@ test "the journal brings back how far a post has spread" {
 
   planner = reopen_and_add([])
   expect planner.community.consumed == 3
-  expect planner.backlog.slots() == [Slot { feed: :home("bob"), item: :post("p") }]
+  expect planner.backlog.listed_slots() == [Slot { feed: :home("bob"), item: :post("p") }]
 }
 
 test "a journal that lacks an event is damaged" {

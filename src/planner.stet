@@ -42,7 +42,9 @@ pub fn Planner.consume(edit self, event: Event, policy: Policy) {
   }
 
   if event.action.actor() is some(user) { @backlog.note_activity(user, event.seq) }
-  @backlog.add_all(@community.apply(event, policy))
+  stale = @community.apply(event, policy)
+  @backlog.add_all(stale.slots)
+  @backlog.add_sweep(take stale.sweep)
 }
 
 // A claim can't call a method that edits, so it calls this.

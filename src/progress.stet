@@ -1,6 +1,5 @@
 // A report of how far the work has got.
 import json { Json }
-import ./feeds { Item }
 import ./planner { Planner }
 
 pub data Progress is Json { consumed: Int, unfinished: List<Unfinished> }
@@ -10,9 +9,7 @@ pub data Unfinished { kind: Kind, id: Text, feeds_left: Int }
 pub type Kind = post | deletion | link
 
 pub fn of(planner: Planner) -> Progress {
-  var feeds_left = Map<Item, Int>()
-  for slot in planner.backlog.slots() { feeds_left.increment(slot.item) }
-  var unfinished = feeds_left.map((item, count) => match item {
+  var unfinished = planner.backlog.count_by_item().map((item, count) => match item {
     :post(id) => {
       kind: Kind = if planner.community.deleted.has(id) { :deletion } else { :post }
       Unfinished { kind, id, feeds_left: count }

@@ -37,6 +37,8 @@ type State { planner: Planner, is_stopping: Bool = false, is_hurried: Bool = fal
 shared port Work = State {
   consumed,
   backlog_size,
+  writes_left,
+  has_room,
   consume,
   stop,
   hurry,
@@ -55,6 +57,17 @@ fn State.backlog_size(self) -> Int {
 
   proof backlog.is_empty_at_size_zero(@planner.backlog)
   @planner.backlog.size
+}
+
+fn State.writes_left(self) -> Int {
+  claim (result == 0) == every slot: Slot { not @planner.backlog.has(slot) }
+
+  @planner.backlog.count()
+}
+
+// Events also wait for an expiry's sweep, since a second one would list all of its slots at once.
+fn State.has_room(self, max_backlog: Int) -> Bool {
+  @planner.backlog.size < max_backlog and not @planner.backlog.is_sweeping()
 }
 
 fn State.snapshot(self) -> Planner {
@@ -159,9 +172,9 @@ fn open_store(folder: Path) -> (wal.Writer, journal.Replayed, List<OpenShard>) {
 }
 
 fn summarize(repeats: Int, input_problem: Text?) -> Summary {
-  claim last Work.backlog_size returned size and result.unfinished == size
+  claim last Work.writes_left returned count and result.unfinished == count
 
-  Summary { consumed: Work.consumed(), unfinished: Work.backlog_size(), repeats, input_problem }
+  Summary { consumed: Work.consumed(), unfinished: Work.writes_left(), repeats, input_problem }
 }
 
 type BadInput { message: Text }
@@ -212,7 +225,7 @@ fn consume_lines(settings: Settings, edit repeats: Int) {
       continue
     }
 
-    if not changed.wait_until(forever, () => Work.backlog_size() < settings.max_backlog) { return }
+    if not changed.wait_until(forever, () => Work.has_room(settings.max_backlog)) { return }
 
     Journal.add(:consumed(event, settings.policy))
     Work.consume(event, settings.policy)
