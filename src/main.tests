@@ -1048,6 +1048,81 @@ test "an expiry keeps the --backfill of its own run, even when a later run repla
   })
 }
 
+// Sends the worker SIGTERM or SIGKILL while three posts are expiring from the crowd's feeds, and
+// returns how many posts each reader is left with. A follow is waiting behind the expiry.
+fn stop_during_expiry(is_killed: Bool) -> List<Int> {
+  sim.set_max_delay(0ms)
+  input = post_to_crowd() + lines([:post(:q, :ann, 2), :post(:r, :ann, 2)], first: 66)
+  expect run_command("run store", input: input).exit_code == 0
+  running = start_command("run store --chunk 2")
+  scenarios.wait(1s)
+  scenarios.set_disk_fault(:slow(100ms))
+  running.type_text(lines([:expire(3, 0), :follow(:bob, :ann)], first: 68))
+  scenarios.wait(1s)
+  running.signal(if is_killed { :kill } else { :term })
+  expect running.wait_for_exit(1m) == if is_killed { 137 } else { 143 }
+  scenarios.set_disk_fault(:ok)
+
+  left = posts_left()
+  expect left.has(0) and left.has(3)
+  if not is_killed {
+    expect running.stderr() == "fanout: drained after event 68, with {left.sum()} writes to go\n"
+  }
+
+  left
+}
+
+fn posts_left() -> List<Int> { List.filled_by(64, i => ids("r{i + 1}").words().count()) }
+
+test "an expiry serves active readers first, and a drain leaves the rest as deletions"
+    with scenarios {
+  with_tool(() => {
+    left = stop_during_expiry(is_killed: false)
+    for reader in 0..64 {
+      for more_active in reader + 1..64 {
+        if left[reader] < 3 and home_shard("r{reader + 1}") == home_shard("r{more_active + 1}") {
+          expect left[more_active] == 0
+        }
+      }
+    }
+
+    unfinished = ["p", "q", "r"].map(id => {
+      count = List.filled_by(64, i => ids("r{i + 1}")).count(shown => shown.contains(id))
+      `{"kind":"deletion","id":` + "\"{id}\",\"feeds_left\":{count}}"
+    })
+
+    expect status() == `{"consumed":68,"unfinished":[` + unfinished.join(",") + "]}"
+  })
+}
+
+test "the next run finishes an expiry that was drained or killed" with scenarios {
+  with_tool(() => {
+    _ = stop_during_expiry(is_killed: each(false, true))
+    scenarios.power_loss()
+    expect run_command("run store", input: lines([:follow(:bob, :ann)], first: 69))
+      == CommandResult { stderr: "fanout: settled after event 69\n" }
+    expect posts_left().sum() == 0 and ids("bob") == ""
+  })
+}
+
+test "whatever fails during an expiry, sending the events after the status finishes it"
+    with scenarios {
+  set_time_limit(120s)
+  with_tool(() => {
+    // This takes a copied post and a shared one.
+    earlier = before_faults + during_faults[..3]
+    steps = earlier + [:expire(3, 1), :post(:t, :ann, 0)]
+    command = "run store --popular 2 --chunk 1"
+    expect run_command(command, input: lines(earlier)).exit_code == 0
+    _ = simulate(() => run_command(command, input: lines(steps)))
+    scenarios.power_loss()
+
+    consumed = json.parse(status()).at("consumed").int()
+    expect run_command(command, input: lines(steps[consumed..], first: consumed + 1)).exit_code == 0
+    expect_feeds_of(steps)
+  })
+}
+
 test "a post in a store from the first version can be paged and expired" with scenarios {
   with_tool(() => {
     write_first_version_store()
