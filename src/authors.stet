@@ -30,6 +30,9 @@ pub type Author {
   }
   claim every id, post in @posts { post.id == id and post.author == @name }
   claim every entry in @timeline.entries() { entry.key.1 <= @latest_seq }
+  claim every entry in @timeline.entries() {
+    @posts.get(entry.value) is some(post) and post.position() == entry.key
+  }
   claim every position: Position {
     @timeline.entries().count(entry => entry.key > position)
       == @posts.values().count(post => post.position() > position)
@@ -257,7 +260,17 @@ pub fn Author.note_slots(self, ids: [PostId], edit stale: Stale) {
 
   // The newest go first, since more windows cover those.
   var copied: Batch = Map()
-  for id in reverse ids {
+  for at, id in reverse ids {
+    invariant identical(stale.sweep, (old stale).sweep)
+    invariant every slot in (old stale).slots { stale.slots.has(slot) }
+    invariant every done in at..ids.size {
+      if @shared_posts.has(ids[done]) {
+        stale.slots.has(shared_slot(@name, ids[done]))
+      } else {
+        @posts.get(ids[done]) is some(post) and copied.get(ids[done]) == post.position()
+      }
+    }
+
     if @shared_posts.has(id) {
       stale.slots.push(shared_slot(@name, id))
     } else {
@@ -273,8 +286,23 @@ pub fn Author.expiring(self, before: Moment, keep: Count) -> List<PostId> {
   claim every id: PostId { result.has(id) == @is_expiring(id, before, keep) }
 
   oldest_kept = @oldest_of_latest(keep)
+  spec entries = @timeline.entries()
+  proof @timeline.is_ascending_when_valid()
+  prove every id, post in @posts {
+    any at in 0..entries.size {
+      entries[at].key == post.position() and entries[at].value == id
+    }
+  }
+
   var ids = List<PostId>()
   for entry in @timeline.iter() {
+    invariant not _rest.is_reversed()
+    invariant ids.size <= entries.size and _rest.entries() == entries[ids.size..]
+    invariant every at in 0..ids.size { ids[at] == entries[at].value }
+    invariant every id in ids { @is_expiring(id, before, keep) }
+
+    prove entry == entries[ids.size]
+    prove every at in ids.size..entries.size { entries[at].key >= entry.key }
     if entry.key.0 >= before or (oldest_kept is some(kept) and entry.key >= kept) { break }
     ids.push(entry.value)
   }

@@ -50,7 +50,7 @@ pub Backlog is StandIn {
   fn from_stand_in(take saved: SavedBacklog) -> Backlog? {
     var backlog = Backlog { ..Backlog.new(), last_active: take saved.last_active }
     backlog.add_all(saved.slots)
-    backlog.add_sweep(take saved.sweep)
+    backlog.begin_sweep(take saved.sweep)
     backlog
   }
 }
@@ -124,6 +124,11 @@ fn Backlog.unlisted_items(self, feed: Feed) -> List<Item> {
 
 pub fn Backlog.add(edit self, slot: Slot) {
   claim every other: Slot { @has(other) == ((old self).has(other) or other == slot) }
+  claim every other: Slot {
+    @is_listed(other) == ((old self).is_listed(other) or other == slot)
+  }
+
+  claim identical(@sweep, old @sweep)
 
   if not @waiting.has(slot.feed) {
     @waiting[slot.feed] = Set()
@@ -135,6 +140,11 @@ pub fn Backlog.add(edit self, slot: Slot) {
 
 pub fn Backlog.add_all(edit self, slots: [Slot]) {
   claim every slot: Slot { @has(slot) == ((old self).has(slot) or slots.has(slot)) }
+  claim every slot: Slot {
+    @is_listed(slot) == ((old self).is_listed(slot) or slots.has(slot))
+  }
+
+  claim identical(@sweep, old @sweep)
 
   for slot in slots { @add(slot) }
 }
@@ -144,11 +154,24 @@ pub fn Backlog.add_sweep(edit self, take sweep: Sweep) {
   claim every slot: Slot { @has(slot) == ((old self).has(slot) or sweep.has(slot)) }
 
   if sweep.is_empty() { return }
-  for feed in @sweep.feeds() { @list_swept(feed) }
-  for feed in sweep.feeds() {
-    for item in sweep.items(feed, 1) { @add(Slot { feed, item }) }
+  unfinished = @sweep.feeds()
+  for at, feed in unfinished {
+    invariant every slot: Slot { @has(slot) == (old self).has(slot) }
+    invariant every slot: Slot {
+      if @sweep.has(slot) { unfinished[at..].has(slot.feed) }
+    }
+
+    @list_swept(feed)
   }
 
+  @begin_sweep(sweep)
+}
+
+fn Backlog.begin_sweep(edit self, take sweep: Sweep) {
+  proved require every slot: Slot { not @sweep.has(slot) }
+  claim every slot: Slot { @has(slot) == ((old self).has(slot) or sweep.has(slot)) }
+
+  @add_all(sweep.first_slots())
   @sweep = sweep
 }
 
@@ -159,7 +182,15 @@ fn Backlog.list_swept(edit self, feed: Feed) {
     @sweep.has(slot) == ((old @sweep).has(slot) and slot.feed != feed)
   }
 
-  for item in @sweep.items(feed) { @add(Slot { feed, item }) }
+  items = @sweep.items(feed)
+  for at, item in items {
+    invariant identical(@sweep, old @sweep)
+    invariant every slot: Slot { @has(slot) == (old self).has(slot) }
+    invariant every done in 0..at { @is_listed(Slot { feed, item: items[done] }) }
+
+    @add(Slot { feed, item })
+  }
+
   @sweep.remove(feed)
 }
 
@@ -168,6 +199,12 @@ pub fn Backlog.remove(edit self, slot: Slot) {
 
   // Not for just any slot, or the chunks that an expiry overtook could list thousands of feeds.
   if @sweep.has(slot) { @list_swept(slot.feed) }
+  @unlist(slot)
+}
+
+fn Backlog.unlist(edit self, slot: Slot) {
+  proved require not @sweep.has(slot)
+  claim every other: Slot { @has(other) == ((old self).has(other) and other != slot) }
 
   edit items = @waiting.get(slot.feed) else return
   if items.swap_remove(slot.item) { @size -= 1 }
@@ -283,13 +320,20 @@ fn Backlog.push_slots(self, feed: Feed, count: Int, edit slots: List<Slot>) {
     if @has(Slot { feed, item }) { slots.has(Slot { feed, item }) }
   }
 
-  for item in @waiting[feed] {
+  listed = @waiting[feed]
+  for item in listed {
+    invariant every other in listed { _rest.has(other) or slots.has(Slot { feed, item: other }) }
+
     if slots.size >= count { return }
     slots.push(Slot { feed, item })
   }
 
   if not @is_sweeping() { return }
-  for item in @unlisted_items(feed) {
+  unlisted = @unlisted_items(feed)
+  for at, item in unlisted {
+    invariant every other in listed { slots.has(Slot { feed, item: other }) }
+    invariant every done in 0..at { slots.has(Slot { feed, item: unlisted[done] }) }
+
     if slots.size >= count { return }
     slots.push(Slot { feed, item })
   }

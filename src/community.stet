@@ -56,10 +56,13 @@ pub spec fn Community.is_recent(self, id: PostId, count: Int) -> Bool {
 
 // True if the action is an expiry that would take this post.
 pub spec fn Community.is_expiring(self, id: PostId, action: Action, policy: Policy) -> Bool {
-  action is :expire(expiry)
-    and @author_of.get(id) is some(name)
+  action is :expire(expiry) and @is_old(id, expiry.before, expiry.keep else policy.backfill)
+}
+
+spec fn Community.is_old(self, id: PostId, before: Moment, keep: Int) -> Bool {
+  @author_of.get(id) is some(name)
     and @authors.get(name) is some(author)
-    and author.is_expiring(id, expiry.before, expiry.keep else policy.backfill)
+    and author.is_expiring(id, before, keep)
 }
 
 // Returns what this slot should hold once work settles.
@@ -104,6 +107,15 @@ pub fn Community.apply(edit self, event: Event, policy: Policy) -> Stale {
     is_deleted_now = event.action is :delete(deletion) and deletion.id == id
     is_expired_now = (old self).is_expiring(id, event.action, policy)
     @deleted.has(id) == ((old @deleted).has(id) or is_deleted_now or is_expired_now)
+  }
+
+  // An expiry never takes a post that's dated `before` or later, or one of its author's latest
+  // `keep`. It takes every other.
+  claim every id: PostId {
+    if event.action is :expire(expiry) and (old self).post(id) is some(post) {
+      is_kept = (old self).is_recent(id, expiry.keep else policy.backfill)
+      @post(id) == if post.at >= expiry.before or is_kept { post } else { none }
+    }
   }
 
   // A block lasts until that reader lifts it.
@@ -199,18 +211,74 @@ fn Community.delete(edit self, id: PostId) -> List<Slot> {
 }
 
 fn Community.expire(edit self, before: Moment, keep: Count) -> Stale {
+  (ids, stale) = @expiring(before, keep)
+  @forget_all(ids)
+  stale
+}
+
+// Returns the posts that an expiry takes, and the slots that should hold them until then.
+fn Community.expiring(self, before: Moment, keep: Count) -> (List<PostId>, Stale) {
+  claim every id: PostId { result.0.has(id) == @is_old(id, before, keep) }
+  claim every slot: Slot {
+    if slot.item is :post(id) and result.0.has(id) and @wanted(slot) is not none {
+      result.1.has(slot)
+    }
+  }
+
   var ids = List<PostId>(), stale = Stale {}
   for _, author in @authors {
+    invariant every id: PostId {
+      ids.has(id)
+        == (@is_old(id, before, keep) and @author_of.get(id) is some(name) and not _rest.has(name))
+    }
+
+    invariant every slot: Slot {
+      if slot.item is :post(id) and ids.has(id) and @wanted(slot) is not none { stale.has(slot) }
+    }
+
     expiring = author.expiring(before, keep)
     author.note_slots(expiring, edit stale)
     ids.append(expiring)
   }
 
-  for id in ids { @forget(id) }
-  stale
+  (ids, stale)
+}
+
+// True if `after` is `before` with just these posts deleted.
+spec fn lacks_only(ids: [PostId], before: Community, after: Community) -> Bool {
+  after.consumed == before.consumed
+    and (every id: PostId {
+      after.deleted.has(id) == (before.deleted.has(id) or ids.has(id))
+    })
+    and (every id: PostId {
+      after.post(id) == if ids.has(id) { none } else { before.post(id) }
+    })
+    and (every pair: Pair { after.has_follow(pair) == before.has_follow(pair) })
+    and (every pair: Pair { after.has_block(pair) == before.has_block(pair) })
+    and (every reader: User {
+      every id: PostId {
+        after.is_due(reader, id) == (before.is_due(reader, id) and not ids.has(id))
+      }
+    })
+    and every slot: Slot {
+      after.wanted(slot)
+        == if slot.item is :post(id) and ids.has(id) { none } else { before.wanted(slot) }
+    }
+}
+
+fn Community.forget_all(edit self, ids: [PostId]) {
+  claim lacks_only(ids, old self, self)
+
+  for at, id in ids {
+    invariant lacks_only(ids[..at], old self, self)
+
+    @forget(id)
+  }
 }
 
 fn Community.forget(edit self, id: PostId) {
+  claim lacks_only([id], old self, self)
+
   if @author_of.swap_remove(id) is some(name) { @authors[name].forget(id) }
   @deleted.add(id)
 }

@@ -66,15 +66,55 @@ pub fn Page.select(self, feed: [Post]) -> [Post] {
     }
   }
 
-  var spanned = feed
+  (start, end) = @span(feed)
+  count = if @limit is some(limit) { min(limit, end - start) } else { end - start }
+  proof descends(feed)
+  if @after is none { feed[start..start + count] } else { feed[end - count..end] }
+}
+
+// Returns where the posts between the cursors start and end.
+fn Page.span(self, feed: [Post]) -> (Int, Int) {
+  proved require is_newest_first(feed)
+  claim 0 <= result.0 <= result.1 <= feed.size
+  claim every at, post in feed { @spans(post) == (result.0 <= at < result.1) }
+
+  proof descends(feed)
+  var start = 0, end = feed.size
   if @before is some(cursor) {
-    spanned = spanned[spanned.partition_point(post => post.position() >= cursor.position())..]
+    start = feed.partition_point(post => post.position() >= cursor.position())
   }
 
   if @after is some(cursor) {
-    spanned = spanned[..spanned.partition_point(post => post.position() > cursor.position())]
+    end = feed.partition_point(post => post.position() > cursor.position())
   }
 
-  limit = @limit else return spanned
-  if @after is none { spanned.first_items(limit) } else { spanned.last_items(limit) }
+  (start, max(start, end))
+}
+
+proof fn descends(feed: [Post]) {
+  require is_newest_first(feed)
+  claim every below in 0..feed.size {
+    every above in 0..below { feed[above].position() >= feed[below].position() }
+  }
+}
+
+// Returns the page that a reader asks for next, going on in the same direction.
+spec fn Page.next(self, shown: [Post]) -> Page {
+  if shown.size == 0 { return self }
+  if @after is none {
+    Page { ..self, before: Cursor.of(shown[shown.size - 1]) }
+  } else {
+    Page { ..self, after: Cursor.of(shown[0]) }
+  }
+}
+
+// The next page spans just the posts of this one's span that it didn't show. That depends only on
+// their places, so whatever else changes in between, a post that stays is shown just once.
+pub proof fn next_page_has_the_rest(page: Page, feed: [Post], post: Post) {
+  require is_newest_first(feed), feed.has(post)
+  require every other in feed { other == post or other.seq != post.seq }
+
+  spec shown = page.select(feed)
+  claim page.next(shown).spans(post) == (page.spans(post) and not shown.has(post))
+  claim if page.spans(post) { shown.size > 0 }
 }

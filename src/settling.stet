@@ -4,7 +4,7 @@
 // happen to them. Every method keeps the type's claims, so those hold after any steps in any order.
 // The program never makes a Site. The claims in worker.stet say that it takes the same steps.
 import ./backlog
-import ./community { Policy }
+import ./community { Community, Policy }
 import ./events { Action, Deletion, Event, Pair }
 import ./feeds { Contents, PostId, Shard, Slot, User, Write }
 import ./planner { Planner }
@@ -13,12 +13,15 @@ import ./planner { Planner }
 // true if the journal has been synced since the chunk was taken.
 data Delivery { writes: List<Write>, is_journaled: Bool = false, stored: Size = 0 }
 
+// An event that has been consumed, and what it came to.
+pub data Consumed { action: Action, policy: Policy, earlier: Community }
+
 pub type Site {
   pub readonly planner: Planner,
   pub readonly store: Contents,
-  pub readonly history: ProofOnly<List<Action>>,  // These are the events that have been consumed.
+  pub readonly history: ProofOnly<List<Consumed>>,
   journaled: Planner,  // This is what the journal would bring back after a crash.
-  journaled_history: ProofOnly<List<Action>>,
+  journaled_history: ProofOnly<List<Consumed>>,
   under_way: Map<Int, Delivery>,  // Each shard has one chunk at most.
 }
   claim accounts_for(@planner, @store) and accounts_for(@journaled, @store)
@@ -44,7 +47,7 @@ spec fn accounts_for(planner: Planner, store: Contents) -> Bool {
   }
 }
 
-spec fn remembers(planner: Planner, history: [Action]) -> Bool {
+spec fn remembers(planner: Planner, history: [Consumed]) -> Bool {
   (every id: PostId { planner.community.deleted.has(id) == is_deleted(history, id) })
     and every pair: Pair {
       planner.community.has_block(pair) == is_blocked(history, pair)
@@ -57,18 +60,22 @@ spec fn has_no_conflict(writes: [Write]) -> Bool {
   }
 }
 
-pub spec fn is_deleted(history: [Action], id: PostId) -> Bool {
-  history.has(:delete(Deletion { id }))
+// True if the post was deleted, or has expired.
+pub spec fn is_deleted(history: [Consumed], id: PostId) -> Bool {
+  any event in history {
+    event.action == :delete(Deletion { id })
+      or event.earlier.is_expiring(id, event.action, event.policy)
+  }
 }
 
 // True if the reader has blocked the author, and hasn't lifted that since.
-pub spec fn is_blocked(history: [Action], pair: Pair) -> Bool {
+pub spec fn is_blocked(history: [Consumed], pair: Pair) -> Bool {
   latest = history.last() else return false
-  latest == :block(pair)
-    or (latest != :unblock(pair) and is_blocked(history[..history.size - 1], pair))
+  latest.action == :block(pair)
+    or (latest.action != :unblock(pair) and is_blocked(history[..history.size - 1], pair))
 }
 
-// Once work settles, no feed holds a deleted post or one from a blocked author.
+// Once work settles, no feed holds a deleted or expired post, or one from a blocked author.
 pub proof fn settled_feed_is_clean(site: Site, reader: User) {
   require site.planner.backlog.size == 0
   claim every post in site.store.view(reader) {
@@ -117,8 +124,9 @@ pub fn Site.new() -> Site {
 pub fn Site.consume(edit self, event: Event, policy: Policy) {
   require event.seq - 1 == @planner.community.consumed
 
+  @history =
+    proof_only(@history + [Consumed { action: event.action, policy, earlier: @planner.community }])
   @planner.consume(event, policy)
-  @history = proof_only(@history + [event.action])
 }
 
 pub fn Site.take_chunk(edit self, shard: Shard, size: Int) {

@@ -16,6 +16,9 @@ pub type Batch = Map<PostId, Position>
 data Share { batch: Size, window: Window }
 
 pub type Sweep { batches: List<Batch> = [], shares: Map<Feed, List<Share>> = Map() }
+  claim every _, shares in @shares {
+    every share in shares { share.batch < @batches.size }
+  }
 
 pub Sweep is Bytes
 
@@ -30,11 +33,14 @@ pub fn Sweep.is_empty(self) -> Bool { @shares.is_empty() }
 pub fn Sweep.feeds(self) -> List<Feed> { @shares.keys() }
 
 pub fn Sweep.has(self, slot: Slot) -> Bool {
-  slot.item is :post(id) and @shares.get(slot.feed) is some(shares) and shares.any(share => {
-    @batches.get(share.batch) is some(batch)
-      and batch.get(id) is some(position)
-      and share.window.covers_position(position)
-  })
+  @shares.get(slot.feed) is some(shares) and shares.any(share => covers(@batches, share, slot.item))
+}
+
+fn covers(batches: [Batch], share: Share, item: Item) -> Bool {
+  item is :post(id)
+    and batches.get(share.batch) is some(batch)
+    and batch.get(id) is some(position)
+    and share.window.covers_position(position)
 }
 
 // Adds the followers' copies of these posts.
@@ -67,8 +73,21 @@ pub fn Sweep.items(self, feed: Feed, count: Int = Int.max_value()) -> List<Item>
 
   var items = List<Item>()
   shares = @shares.get(feed) else return items
-  for share in shares {
-    for id, position in @batches[share.batch] {
+  for at, share in shares {
+    invariant every item: Item {
+      every done in 0..at {
+        if covers(@batches, shares[done], item) { items.has(item) }
+      }
+    }
+
+    spec earlier = items
+    batch = @batches[share.batch]
+    for id, position in batch {
+      invariant every item in earlier { items.has(item) }
+      invariant every other, place in batch {
+        if share.window.covers_position(place) and not _rest.has(other) { items.has(:post(other)) }
+      }
+
       if not share.window.covers_position(position) { continue }
       if items.size >= count { return items }
       items.push(:post(id))
@@ -76,6 +95,29 @@ pub fn Sweep.items(self, feed: Feed, count: Int = Int.max_value()) -> List<Item>
   }
 
   items
+}
+
+// Returns a slot from each of the sweep's feeds.
+pub fn Sweep.first_slots(self) -> List<Slot> {
+  claim every slot in result { @has(slot) }
+  claim every slot: Slot {
+    if @has(slot) {
+      any first in result { first.feed == slot.feed }
+    }
+  }
+
+  var slots = List<Slot>()
+  for feed, _ in @shares {
+    invariant every slot: Slot {
+      if @has(slot) and not _rest.has(slot.feed) {
+        any first in slots { first.feed == slot.feed }
+      }
+    }
+
+    if @items(feed, 1).first() is some(item) { slots.push(Slot { feed, item }) }
+  }
+
+  slots
 }
 
 // The posts are forgotten along with the last feed.
