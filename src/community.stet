@@ -205,9 +205,14 @@ fn Community.revise(edit self, id: PostId, text: Str) -> List<Slot> {
 }
 
 fn Community.delete(edit self, id: PostId) -> List<Slot> {
-  name = @author_of.swap_remove(id)
   @deleted.add(id)
-  @authors[name else return []].delete(id)
+  name = @author_of.swap_remove(id) else return []
+  stale = @authors[name].delete(id)
+  prove every other, author in @authors {
+    every kept, _ in author.posts { kept != id and (old @author_of).get(kept) == other }
+  }
+
+  stale
 }
 
 fn Community.expire(edit self, before: Moment, keep: Count) -> Stale {
