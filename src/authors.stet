@@ -287,7 +287,6 @@ pub fn Author.expiring(self, before: Moment, keep: Count) -> List<PostId> {
 
   oldest_kept = @oldest_of_latest(keep)
   spec entries = @timeline.entries()
-  proof @timeline.is_ascending_when_valid()
   prove every id, post in @posts {
     any at in 0..entries.size {
       entries[at].key == post.position() and entries[at].value == id
@@ -296,13 +295,10 @@ pub fn Author.expiring(self, before: Moment, keep: Count) -> List<PostId> {
 
   var ids = List<PostId>()
   for entry in @timeline.iter() {
-    invariant not _rest.is_reversed()
     invariant ids.size <= entries.size and _rest.entries() == entries[ids.size..]
     invariant every at in 0..ids.size { ids[at] == entries[at].value }
     invariant every id in ids { @is_expiring(id, before, keep) }
 
-    prove entry == entries[ids.size]
-    prove every at in ids.size..entries.size { entries[at].key >= entry.key }
     if entry.key.0 >= before or (oldest_kept is some(kept) and entry.key >= kept) { break }
     ids.push(entry.value)
   }

@@ -156,7 +156,6 @@ pub fn Backlog.add_sweep(edit self, take sweep: Sweep) {
   if sweep.is_empty() { return }
   unfinished = @sweep.feeds()
   for at, feed in unfinished {
-    invariant every slot: Slot { @has(slot) == (old self).has(slot) }
     invariant every slot: Slot {
       if @sweep.has(slot) { unfinished[at..].has(slot.feed) }
     }
@@ -184,7 +183,6 @@ fn Backlog.list_swept(edit self, feed: Feed) {
 
   items = @sweep.items(feed)
   for at, item in items {
-    invariant identical(@sweep, old @sweep)
     invariant every slot: Slot { @has(slot) == (old self).has(slot) }
     invariant every done in 0..at { @is_listed(Slot { feed, item: items[done] }) }
 

@@ -68,7 +68,6 @@ pub fn Page.select(self, feed: [Post]) -> [Post] {
 
   (start, end) = @span(feed)
   count = if @limit is some(limit) { min(limit, end - start) } else { end - start }
-  proof descends(feed)
   if @after is none { feed[start..start + count] } else { feed[end - count..end] }
 }
 
