@@ -1,6 +1,6 @@
 # fanout
 
-A worker that copies new posts into followers' feeds in resumable chunks. It serves recently active readers first, gives very popular authors one shared list that feeds link to, and chases edits, deletions and blocks through unfinished work.
+A worker that copies new posts into followers' feeds in resumable chunks. It serves recently active readers first, gives very popular authors one shared list that feeds link to, and chases edits, deletions and blocks through unfinished work. Feeds can be read a page at a time, and old posts can expire.
 
 ## Using it
 `stet build` writes the program to tmp/main.
@@ -19,9 +19,11 @@ A worker that copies new posts into followers' feeds in resumable chunks. It ser
 - `run STORE [EVENTS]` consumes events from a file, a named pipe or standard input, and ends once the input has ended and work has settled. A store has one worker at a time.
   - `--chunk 500` is how many entries are written at a time to each shard of the store.
   - `--popular 10000` is how many followers it takes for an author's new posts to go in a shared list.
-  - `--backfill 20` is how many posts a new follow brings in.
+  - `--backfill 20` is how many posts a new follow brings in, and how many of each author's an expiry keeps by default.
   - `--compact` rewrites the store once work has settled, even after a bad event, so that no file holds a deleted post's text or text that an edit replaced. With no events, run `tmp/main run data --compact < /dev/null`. It took 13 s for a 2 GB store. Backups and the disk's freed blocks still have the old text.
-- `feed STORE READER` prints a feed, newest first.
+- `feed STORE READER` prints a feed, newest first. With any of these options, each line ends with a `cursor`, such as `2027-01-06T09:00:00.000Z/1`. That marks a place in any reader's feed, even once its post has gone.
+  - `--before CURSOR` keeps the posts below that place, and `--after CURSOR` those above it.
+  - `--limit N` then keeps the newest N, or with `--after` the oldest N. So to go back, pass a page's last cursor to `--before`, and to catch up, pass its first to `--after`. A page still reads the reader's whole shard, so it takes about as long as the whole feed.
 - `status STORE` prints the number of the latest event that was consumed, and how many feeds each unfinished post, deletion or link to a shared list has left. Like `feed`, it works while a worker is running.
 
 Each event is a line of JSON. `seq` numbers them from 1 with no gaps, for the whole life of the store.
@@ -33,10 +35,13 @@ Each event is a line of JSON. `seq` numbers them from 1 with no gaps, for the wh
 | `delete` | `id` |
 | `follow`, `unfollow`, `block`, `unblock` | `reader`, who does it, and `author` |
 | `visit` | `reader`, who is active now |
+| `expire` | `before` (RFC 3339), and optionally `keep` (from 0) |
+
+**Expiry.** An `expire` deletes every post that's dated strictly earlier than `before`, except each author's latest `keep`. `status` shows its unfinished work as those posts' deletions, and `--compact` gives the space back. Later events wait for it, but a drain doesn't.
 
 **Stopping.** SIGTERM, SIGINT or SIGHUP drains the worker: it takes no more events, finishes the chunks that are under way, saves how far each post has spread, and ends by that signal, without waiting for any compaction. A kill or a power cut loses no work either, though the last few chunks may be written again. In each case, send the next run every event after the one that `status` reports, since what was waiting in a pipe is gone. Earlier ones are skipped, so it's safe to send the whole file again.
 
-**Exit codes.** 1 is for input that can't be read, or a bad or missing event. The worker settles what came before it, and goes no further. 2 is for a wrong command line, 3 for a store that's missing, refused, in use or failing, or a `--compact` that couldn't finish, and 4 for output that couldn't be written.
+**Exit codes.** 1 is for input that can't be read, or a bad or missing event. The worker settles what came before it, and goes no further. 2 is for a wrong command line, such as a malformed cursor, 3 for a store that's missing, refused, in use or failing, or a `--compact` that couldn't finish, and 4 for output that couldn't be written.
 
 ## Lost parts and backups
 A store has 18 parts, each a folder: `journal`, `shared`, and `feeds-01` to `feeds-16`. To back it up, copy all of it while no worker is running.
@@ -57,28 +62,36 @@ A store has 18 parts, each a folder: `journal`, `shared`, and `feeds-01` to `fee
 2. Replace the whole store with one backup, and send every event after the one that `status` then reports.
 3. Consume all of the events again into a new store, with the same `--backfill`.
 
-Stores from the first version open as they are, but that version can't read one that this one has written to.
+Stores from earlier versions open as they are, but those versions may not read one that this one has written to.
 
 ## How it works
 Each event marks *slots* as stale, where a slot is the place of one item in one feed. Meanwhile a writer for each of the store's 17 shards takes chunks of stale slots, and writes whatever they should hold at that moment. If an event overtakes a chunk on its way, those slots stay in the backlog and are written again. A journal records the events, the settled slots and the number of each shard's latest chunk. src/planner.stet and src/worker.stet are the places to start reading.
 
 The worker keeps all follows and live posts in memory, and one shard at a time while it compacts that. A million follows take up to about 1 GB at the peak, and it wrote 4.5 million copies in 13 s on one core. Editing or deleting a copied post looks at all of its author's followers, and an unfollow looks at all of their posts.
 
+An expiry looks at every author. It keeps its removals as the posts that expired and the follows that brought them in (src/sweeps.stet), and lists a feed's slots only when that feed's turn comes. On a 2 GB store, removing 6.4 million copies took 9 s and 300 MB, about half of which was for compacting a shard. Deleting the same posts one by one took 11 s and 640 MB.
+
 ## What's proved
 **Settled feeds.** src/settling.stet proves the first two of these for the real planner, with events, single writes, journal syncs and crashes in any order.
-- Once work settles, no feed holds a deleted post, or one from an author whom its reader has blocked and not since unblocked.
+- Once work settles, no feed holds a deleted or expired post, or one from an author whom its reader has blocked and not since unblocked.
 - Once work settles, a feed has every post that its reader is due, with its latest text, and no other.
-- A follow makes the author's latest `--backfill` posts due to the reader, and each post that arrives later. They stay due until they're deleted, or an unfollow or a block ends the follow. An edit changes only a post's text.
+- A follow makes the author's latest `--backfill` posts due to the reader, and each post that arrives later. They stay due until they're deleted or expire, or an unfollow or a block ends the follow. An edit changes only a post's text.
 - Whatever the store holds, the feed that's put together for a reader has no post twice, and is in order of posting time. It has just their own copies, and the shared posts that their links cover.
 
 That proof stops at the disk. It supposes that a stored write stays stored, and that after a crash the journal brings back the planner as it was at its last sync or later.
 
+**Expiry.** An expiry takes just the live posts that are dated earlier than `before` and aren't among their author's latest `keep`, or `--backfill` if that's left out. Their ids stay used. It changes no other post, follow or block, and makes nobody active.
+
+**Pages.**
+- A page has only posts of the feed that are strictly between its cursors, newest first, and no more than its limit. It leaves one of those out only if it's full, and then only from the old end, or with `--after` from the new end.
+- The page that goes on from its last cursor (with `--after`, its first) ranges over just the posts that it left out, and a page is only empty if there are none. So a post that stays in the feed is shown once, since its time and `seq` never change. This supposes that no two posts in a feed have the same `seq`, which is only tested, as are printing and reading cursors and passing on the options.
+
 **Popular authors.** An author puts a new post in their shared list just when they have at least the threshold's number of followers. The worker is given `--popular` as that threshold. That it hands it on to each event is only tested.
 
 **The backlog.**
-- Its size is the number of slots that are waiting, and a run counts no unfinished work only if there are none.
+- A run counts no unfinished work just when no slot is waiting. Its size is the number of slots that are listed, which leaves out most of an expiry's. Counting those is only tested.
 - A writer that asks for a chunk gets one if its shard has any slot waiting, unless the worker is stopping.
-- A chunk never takes a slot while leaving behind one of a more recently active reader in the same shard. A chunk that's already under way isn't overtaken.
+- A chunk never takes a slot while leaving behind one of a more recently active reader in the same shard, and that includes an expiry's. A chunk that's already under way isn't overtaken.
 - Confirming a chunk settles just those slots for which it wrote what they should now hold.
 
 **The worker.**
@@ -95,9 +108,10 @@ These claims are about calls that return. None rules out a panic, or says that w
 ## What's only tested
 - That work settles, and that the running program's feeds match a plain model's. That includes how its tasks are put together: one writer for each shard, waking them when there's work, and passing on the options.
 - Reading events from JSON, loading a feed's shards, printing feeds, `status`, messages and exit codes.
+- That an expiry writes only to the feeds that deletions would, and that later events wait for it. Its time and memory are measured by test/expiry.py.
 - Refusing a store that has lost a part or has an older copy of one, and opening one from the first version.
 - Replaying the journal, the store's files, and draining. So is compaction, with feeds read meanwhile, that it erases deleted text, that a drain doesn't wait for it, and that short runs don't let the files grow without bound.
-- Recovery from kills, power cuts and a failing disk, on a simulated machine, while a store is created, while posts spread and while logs are compacted. That includes that the store isn't refused afterwards. The gate tries about a ninth of the possible single faults. test/load.py also stops and kills the real program.
+- Recovery from kills, power cuts and a failing disk, on a simulated machine, while a store is created, while posts spread or expire and while logs are compacted. That includes that the store isn't refused afterwards. The gate tries about a ninth of the possible single faults. test/load.py also stops and kills the real program.
 
 ## What's checked at run time
-- A journal that lacks an event, or whose snapshot has authors and posts that disagree, is refused as damaged. So is a feed whose shard has a record that can't be read.
+- A journal that lacks an event, or whose snapshot has authors and posts that disagree, or an expiry that refers to posts which it lacks, is refused as damaged. So is a feed whose shard has a record that can't be read.

@@ -21,7 +21,7 @@ pub data Settings {
   policy: Policy,
   chunk_size: Int,
   must_compact: Bool = false,  // Once work has settled, compact every log, even if it isn't due.
-  // Events wait in the input while this many slots are waiting, which bounds the worker's memory.
+  // Events wait in the input while this many slots are listed, which bounds the worker's memory.
   max_backlog: Int = 1_000_000,
 }
 
