@@ -453,6 +453,15 @@ test "a store that has lost Bob's shard is refused" with scenarios {
   })
 }
 
+test "a feed or a page that links to a lost shared list is refused" with scenarios {
+  with_tool(() => {
+    expect run_command("run store --popular 1", input: lines(first_post)).exit_code == 0
+    lose("shared")
+    expect run_command(each("feed store bob", "feed store bob --limit 1"))
+      == refusal("shared: this part of the store is missing")
+  })
+}
+
 test "a store that has lost its journal is refused" with scenarios {
   with_tool(() => {
     expect run_command("run store", input: lines(first_post)).exit_code == 0
