@@ -1,13 +1,14 @@
 # Notes
 
 ## Open questions about the spec
-None.
+- Should a mention get past a block? The ticket sends a post to each user in `mentions`, and doesn't speak of blocks. Rule 3 is kept, so it doesn't.
+- Should lifting a block bring in the author's earlier mentions? For now it doesn't, just as it doesn't bring back a follow. That goes for those from before the block and those made during it.
 
 ## Rules that must always hold
-1. Once work settles, I have every post that I should: those made since I followed its author, and the recent ones from before, each with its latest text.
+1. Once work settles, I have every post that I should: those made since I followed its author, the recent ones from before, and those that mention me, each with its latest text.
 2. Once work settles, nobody's feed holds a deleted post, even if it was deleted while it was still spreading.
-3. Once work settles, my feed holds nothing from an author whom I've blocked.
-4. I see each post once, even if its author crossed the popularity threshold midway.
+3. Once work settles, my feed holds nothing from an author whom I've blocked, not even a post that mentions me.
+4. I see each post once, even if its author crossed the popularity threshold midway, or I both follow them and am mentioned.
 5. My feed is in order of posting time, whatever order the writes finished in.
 6. Stopping the worker loses nothing. The next run carries on from where each post had got to.
 7. My feed's writes don't queue behind those of a reader who was active less recently.
@@ -17,22 +18,27 @@ None.
 11. Paging through my feed in either direction shows each post that stays in it exactly once, whatever is posted, edited, deleted or expired between pages.
 12. Once work settles, no feed holds an expired post. Every rule here treats one as deleted.
 13. An expiry never takes a post that's dated `before` or later, or one of its author's latest `keep`.
+14. I don't have to follow an author to get a post that mentions me.
+15. A mention changes no feed but that of the user whom it names.
 
 ## Other rules
 - A block is one-way. If Bob blocks Ann, her posts leave his feed, but she can still follow him.
 - A "recent" post is one of the author's latest few by posting time, however old they are.
 - A bad or missing event stops the intake, since it might be a deletion or a block. It holds up all later events until it's mended.
 - A block ends the reader's follow. A follow is ignored while the block lasts, and lifting the block doesn't bring the follow back.
-- An unfollow takes all of that author's posts out of the feed. Following again brings in only the recent ones.
-- A repeated follow changes nothing. Authors see their own posts only if they follow themselves.
+- A block also ends that author's mentions of the reader for good. Such a post still reaches everyone else, and a later follow can bring it in as a recent post.
+- An unfollow takes all of that author's posts out of the feed, but for those that mention the reader. Following again brings in only the recent ones.
+- A repeated follow changes nothing. Authors see their own posts only if they follow or mention themselves.
 - A post that arrives after a follow reaches that follower, even if it's dated earlier.
 - Posting times are kept to the microsecond, and a leap second counts as the second after it.
 - An edit doesn't move a post. Of two posts with the same time, the one from the later event is shown first.
-- A post's id is used once. A later post with that id is ignored, even if the first that was heard of it was its deletion. An edit of an unknown or deleted post is ignored too.
+- A post's id is used once. A later post with that id is ignored, along with its mentions, even if the first that was heard of it was its deletion. An edit of an unknown or deleted post is ignored too.
 - Ids and names are compared exactly, and can't be empty or have half of a surrogate pair, such as `\ud83d`. In a post's text, such a half becomes U+FFFD. Blank lines and unknown fields are skipped.
 - An event whose `seq` has been consumed is skipped, whatever it says, and the exit code is still 0. So a sender that starts again from 1 loses its deletions and blocks. A line that isn't a JSON object with one valid `seq` is never taken for a repeat, since it may be what's left of a later event.
 - A user counts as active at each of their posts, follows, unfollows, blocks, unblocks and visits, in the order of those events. Each shard serves its own readers in that order, side by side with the others.
 - Whether a post is copied or shared is settled when it arrives, so an author who falls below the threshold has new posts copied again. Readers see no difference.
+- A mentioned user always gets a copy of their own, even if they follow a popular author. So `status` counts a shared post's list as one feed, and each mentioned user's as another.
+- A post that was consumed before mentions existed mentions nobody, even if its event had that field.
 - Changing `--popular` or `--backfill` affects only later events.
 - While a million writes are waiting, the worker takes no more events, not even deletions. A chunk ends early once it has a megabyte of text.
 - A deleted post's text stays in the store's files, where no command shows it, until they're compacted. That happens as they grow, after each hour of a run, and at the end of `run --compact`. The first hour's compaction rewrites every file, so it also erases what earlier runs left.
