@@ -19,7 +19,9 @@ pub type Action =
   | visit(Visit)
   | expire(Expiry)
 
-pub data NewPost { id: PostId, author: User, at: Moment, text: Text }
+// `mentions` is optional, since a plain list would take a null for an empty one.
+pub data NewPost { id: PostId, author: User, at: Moment, text: Text, mentions: List<User>? = none }
+
 pub data Revision { id: PostId, text: Text }
 pub data Deletion { id: PostId }
 pub data Pair { reader: User, author: User }
@@ -29,6 +31,7 @@ pub data Visit { reader: User }
 pub data Expiry { before: Moment, keep: Count? }
 pub type Count = Int where it >= 0
 
+pub NewPost is Json { null_is_none = false }
 pub Expiry is Json { null_is_none = false }
 
 pub Action is Json {
@@ -46,7 +49,7 @@ fn parse(line: [u8]) -> Event {
   Event { seq, action: action.value }
 }
 
-data PostNames is Json { id: PostId, author: User }
+data PostNames is Json { id: PostId, author: User, mentions: List<User> = [] }
 
 Deletion is Json
 Pair is Json

@@ -96,3 +96,33 @@ test "a text or an unknown field may be cut inside an emoji, and an id may have 
   line = `{"seq":1,"type":"edit","id":"\ud83d\ude00","text":"hi \ud83d","reader":"\ud83d"}`
   expect parse(line).action == :revise(Revision { id: "😀", text: "hi \u{FFFD}" })
 }
+
+fn post_with(mentions: Str) -> Text {
+  `{"seq":1,"type":"post","id":"a","author":"ann","at":"1970-01-01T00:00:00Z","text":"@dee",`
+    + "\"mentions\":{mentions}}"
+}
+
+test "a post's mentions are read as they're given" {
+  (given, names): (Str, List<User>) = each(
+    ("[]", []),
+    (`["cy","ann","cy"]`, ["cy", "ann", "cy"]),
+    (`["\ud83d\ude00"," Cy"]`, ["😀", " Cy"]),
+  )
+  expect parse(post_with(given)).action is :post(post) and post.mentions == names
+}
+
+test "mentions that aren't a list of names are refused" {
+  given = each("null", `"cy"`, `""`, "7", "false", "\{}", `{"cy":1}`, `["cy"],"mentions":["bob"]`)
+  expect problem(post_with(given)).starts_with(`"mentions": `)
+}
+
+test "a mention that isn't a name is refused" {
+  name = each(`""`, "null", "7", `["cy"]`, `"\ud800"`, `"cy\udc00"`)
+  expect problem(post_with("[\"bob\",{name}]")).starts_with(`"mentions[1]": `)
+}
+
+test "an edit's mentions are skipped, whatever they are" {
+  mentions = each(`["cy"]`, "null", `[""]`, `["\ud800"]`)
+  expect parse(`{"seq":1,"type":"edit","id":"a","text":"","mentions":` + mentions + "}").action
+    == :revise(Revision { id: "a", text: "" })
+}
