@@ -5,11 +5,14 @@
 // is edited or deleted gets the latest version, or nothing.
 //
 // A post is either copied or shared for all its life. So when an author crosses the popularity
-// threshold, either way, nothing has to be moved, and no reader gets a post by both routes.
+// threshold, either way, nothing has to be moved, and no follow brings a post by both routes.
+//
+// A user whom a post mentions gets a copy either way, so no follow or unfollow has to move it. If
+// they also link to it, `Contents.view` shows it once.
 import sorted
 import ./events { Count }
 import ./feeds { Content, Feed, Item, Position, Post, PostId, Slot, User, Window }
-import ./sweeps { Batch, Stale }
+import ./sweeps { Batch, Stale, Sweep }
 
 pub type Author {
   pub readonly name: User,
@@ -19,10 +22,15 @@ pub type Author {
   pub readonly latest_seq: Int = 0,
   pub readonly followers: Map<User, Window> = Map(),
   pub readonly blocked_by: Set<User> = Set(),
+  // These are kept apart from the posts, or each copy of a post would carry all of its names.
+  pub readonly mentions: Map<PostId, Set<User>> = Map(),
   timeline: sorted.SortedMap<Position, PostId> = sorted.SortedMap.new(),
 }
   claim every reader in @blocked_by { not @followers.has(reader) }
   claim every id in @shared_posts { @has_shared_list and @posts.has(id) }
+  claim every id, readers in @mentions {
+    @posts.has(id) and every reader in readers { not @blocked_by.has(reader) }
+  }
   claim every _, window in @followers { window.after <= @latest_seq }
   claim @timeline.is_valid()
   claim every id, post in @posts {
@@ -49,6 +57,7 @@ pub data SavedAuthor {
   latest_seq: Int,
   followers: Map<User, Window>,
   blocked_by: Set<User>,
+  mentions: Map<PostId, Set<User>> = Map(),
 }
 
 pub Author is StandIn {
@@ -61,6 +70,7 @@ pub Author is StandIn {
       latest_seq: @latest_seq,
       followers: @followers,
       blocked_by: @blocked_by,
+      mentions: @mentions,
     }
   }
 
@@ -68,8 +78,17 @@ pub Author is StandIn {
     claim if is_loadable(saved) { result is not none }
     claim if result is some(loaded) { identical(loaded.stand_in(), saved) }
 
-    SavedAuthor { name, posts, shared_posts, has_shared_list, latest_seq, followers, blocked_by } =
-      take saved
+    SavedAuthor {
+      name,
+      posts,
+      shared_posts,
+      has_shared_list,
+      latest_seq,
+      followers,
+      blocked_by,
+      mentions,
+    } = take saved
+
     var author = Author { name, latest_seq }
     spec all_posts = posts
     spec var done = 0
@@ -96,8 +115,12 @@ pub Author is StandIn {
     is_sound = blocked_by.all(reader => not followers.has(reader))
       and shared_posts.all(id => has_shared_list and author.posts.has(id))
       and followers.all((_, window) => window.after <= latest_seq)
+      and mentions.all((id, readers) => {
+        author.posts.has(id) and readers.all(reader => not blocked_by.has(reader))
+      })
+
     if not is_sound { return none }
-    Author { ..author, shared_posts, has_shared_list, followers, blocked_by }
+    Author { ..author, shared_posts, has_shared_list, followers, blocked_by, mentions }
   }
 }
 
@@ -112,6 +135,10 @@ spec fn is_loadable(saved: SavedAuthor) -> Bool {
     and (every id in saved.shared_posts {
       saved.has_shared_list and any post in saved.posts { post.id == id }
     })
+    and (every id, readers in saved.mentions {
+      (any post in saved.posts { post.id == id })
+        and every reader in readers { not saved.blocked_by.has(reader) }
+    })
     and every _, window in saved.followers { window.after <= saved.latest_seq }
 }
 
@@ -125,6 +152,7 @@ pub proof fn loads_as_saved(author: Author) {
     and loaded.latest_seq == author.latest_seq
     and loaded.followers == author.followers
     and loaded.blocked_by == author.blocked_by
+    and loaded.mentions == author.mentions
 }
 
 // Returns what this slot should hold of the author's, once work settles.
@@ -133,9 +161,12 @@ pub fn Author.wanted(self, slot: Slot) -> Content? {
 
   match (slot.feed, slot.item) {
     (:home(reader), :post(id)) => {
-      window = try @followers.get(reader)
       post = try @posts.get(id)
-      if window.covers(post) and not @shared_posts.has(id) { :post(post) } else { none }
+      if @copies_to_follower(reader, post) or @is_mentioned(reader, id) {
+        :post(post)
+      } else {
+        none
+      }
     }
     (:home(reader), :link(author)) => {
       window = try @followers.get(reader)
@@ -147,6 +178,15 @@ pub fn Author.wanted(self, slot: Slot) -> Content? {
     }
     (:shared_list(_), :link(_)) => none
   }
+}
+
+fn Author.copies_to_follower(self, reader: User, post: Post) -> Bool {
+  @followers.get(reader) is some(window) and window.covers(post) and not @shared_posts.has(post.id)
+}
+
+// True if the post mentions the reader, and they haven't had its author blocked since it was made.
+pub fn Author.is_mentioned(self, reader: User, id: PostId) -> Bool {
+  @mentions.get(id) is some(readers) and readers.has(reader)
 }
 
 // True if the reader should see this post, once work settles.
@@ -189,7 +229,7 @@ pub spec fn changes_only_post(id: PostId, before: Author, after: Author) -> Bool
 }
 
 // The post goes in the shared list if the author has at least `popular_at` followers.
-pub fn Author.publish(edit self, post: Post, popular_at: Int) -> List<Slot> {
+pub fn Author.publish(edit self, post: Post, mentions: [User], popular_at: Int) -> List<Slot> {
   require post.author == @name and not @posts.has(post.id) and post.seq > @latest_seq
   claim is_complete(result, old self, self)
   claim changes_only_post(post.id, old self, self)
@@ -202,6 +242,8 @@ pub fn Author.publish(edit self, post: Post, popular_at: Int) -> List<Slot> {
   @latest_seq = post.seq
   @posts[post.id] = post
   _ = @timeline.put(post.position(), post.id)
+  mentioned = Set.of(mentions).filter(reader => not @blocked_by.has(reader))
+  if not mentioned.is_empty() { @mentions[post.id] = mentioned }
   if @followers.size < popular_at { return @slots_of_post(post.id) }
 
   var stale = List<Slot>()
@@ -211,8 +253,7 @@ pub fn Author.publish(edit self, post: Post, popular_at: Int) -> List<Slot> {
   }
 
   @shared_posts.add(post.id)
-  stale.push(shared_slot(@name, post.id))
-  stale
+  stale + @slots_of_post(post.id)
 }
 
 pub fn Author.revise(edit self, id: PostId, text: Str) -> List<Slot> {
@@ -248,6 +289,7 @@ pub fn Author.forget(edit self, id: PostId) {
   }
 
   @shared_posts.swap_remove(id)
+  _ = @mentions.swap_remove(id)
   if @posts.swap_remove(id) is some(post) { _ = @timeline.remove(post.position()) }
 }
 
@@ -279,6 +321,21 @@ pub fn Author.note_slots(self, ids: [PostId], edit stale: Stale) {
   }
 
   stale.sweep.add(copied, @followers)
+  for id in ids { @note_mentions(id, edit stale.sweep) }
+}
+
+// Adds the copies of this post that only its mentions call for, so that none is counted twice.
+fn Author.note_mentions(self, id: PostId, edit sweep: Sweep) {
+  readers = @mentions.get(id) else return
+  post = @posts[id]
+  var windows = Map<User, Window>()
+  for reader in readers {
+    if not @copies_to_follower(reader, post) {
+      windows[reader] = Window { after: post.seq, oldest: post.position() }
+    }
+  }
+
+  sweep.add(Map.of_pairs([(id, post.position())]), windows)
 }
 
 // Returns the posts that an expiry takes, oldest first.
@@ -347,12 +404,16 @@ pub fn Author.remove_follower(edit self, reader: User) -> List<Slot> {
   stale
 }
 
-// A block also ends the reader's follow, and lifting it doesn't bring that back.
+// A block also ends the reader's follow and mentions, and lifting it doesn't bring those back.
 pub fn Author.add_block(edit self, reader: User) -> List<Slot> {
   claim is_complete(result, old self, self)
   claim @blocked_by.has(reader)
 
-  stale = @remove_follower(reader)
+  var stale = @remove_follower(reader)
+  for id, edit readers in @mentions {
+    if readers.swap_remove(reader) { stale.push(copy_slot(reader, id)) }
+  }
+
   @blocked_by.add(reader)
   stale
 }
@@ -373,7 +434,7 @@ fn shared_slot(author: User, id: PostId) -> Slot {
   Slot { feed: :shared_list(author), item: :post(id) }
 }
 
-// Returns every slot that should hold this post.
+// Returns every slot that should hold this post. That of a mentioned follower may come twice.
 fn Author.slots_of_post(self, id: PostId) -> List<Slot> {
   claim every feed: Feed {
     slot = Slot { feed, item: :post(id) }
@@ -381,9 +442,9 @@ fn Author.slots_of_post(self, id: PostId) -> List<Slot> {
   }
 
   post = @posts.get(id) else return []
-  if @shared_posts.has(id) { return [shared_slot(@name, id)] }
+  var slots = @mentions.get(id)?.map(reader => copy_slot(reader, id)) else []
+  if @shared_posts.has(id) { return slots + [shared_slot(@name, id)] }
 
-  var slots = List<Slot>()
   for reader, window in @followers {
     invariant every other, theirs in @followers {
       if theirs.covers(post) and not _rest.has(other) { slots.has(copy_slot(other, id)) }

@@ -1,8 +1,12 @@
 const popular_at = 3
 
-fn Author.post(edit self, id: PostId, second: Int) -> List<Slot> {
+fn Author.post(edit self, id: PostId, second: Int, mentions: [User] = []) -> List<Slot> {
   at = Moment.from_seconds(second)
-  @publish(Post { id, author: @name, at, seq: @latest_seq + 1, text: "first" }, popular_at)
+  @publish(
+    Post { id, author: @name, at, seq: @latest_seq + 1, text: "first" },
+    mentions,
+    popular_at,
+  )
 }
 
 fn followed_by(readers: [User]) -> Author {
@@ -75,4 +79,20 @@ test "a post keeps its route when its author crosses the threshold, either way" 
   expect ann.post("copied again", 30) == [copy_slot("eve", "copied again")]
   expect ann.delete("copied") == [copy_slot("eve", "copied")]
   expect ann.delete("shared") == [shared_slot("ann", "shared")]
+}
+
+test "a popular author's post is copied to just those whom it mentions" {
+  var ann = followed_by(["bob", "cy", "dee"])
+  _ = ann.post("a", 10)
+  audience = [copy_slot("bob", "b"), copy_slot("eve", "b"), shared_slot("ann", "b")]
+  expect ann.post("b", 20, ["bob", "eve", "bob"]) == audience
+  expect ann.revise("b", "second") == audience
+  expect ann.delete("b") == audience and ann.mentions.is_empty()
+}
+
+test "mentions don't make an author popular" {
+  var ann = followed_by(["bob", "cy"])
+  _ = ann.post("a", 10, ["dee", "eve", "fay"])
+  expect ann.post("b", 20) == [copy_slot("bob", "b"), copy_slot("cy", "b")]
+  expect not ann.has_shared_list
 }

@@ -196,7 +196,7 @@ fn Community.publish(edit self, new: NewPost, seq: Int, popular_at: Int) -> List
 
   @author_of[new.id] = new.author
   post = Post { id: new.id, author: new.author, at: new.at, seq, text: new.text }
-  @author(new.author).publish(post, popular_at)
+  @author(new.author).publish(post, new.mentions else [], popular_at)
 }
 
 fn Community.revise(edit self, id: PostId, text: Str) -> List<Slot> {

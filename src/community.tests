@@ -77,3 +77,41 @@ test "an expiry acts once, so a later post spreads whatever its date, and a kept
   ]
   expect check(steps, usual).view("bob").map(post => post.id).join(" ") == "r p q"
 }
+
+// Bob follows Ann, whose posts are copied or shared.
+fn feed_after(reader: Person, later: [Step]) -> Text {
+  policy = Policy { popular_at: each(1, 9), backfill: 1 }
+  check([Step.follow(:bob, :ann)] + later, policy).view(reader.name).map(post => post.id).join(" ")
+}
+
+const to_both = Step.mention(:p, :ann, 1, [:bob, :cy, :cy])
+
+test "a mention brings in just its own post, once, and it outlasts a follow" {
+  steps: List<Step> = [:post(:q, :ann, 0), to_both, :post(:r, :ann, 2)]
+  expect feed_after(:cy, steps) == "p"
+  expect feed_after(:bob, steps) == "r p q"
+  expect feed_after(:bob, steps + [:unfollow(:bob, :ann)]) == "p"
+  expect feed_after(:cy, steps + [:follow(:cy, :ann)]) == "r p"
+}
+
+test "a deletion or an expiry takes a post from those whom it mentions" {
+  expect feed_after(each(:bob, :cy), [to_both, each(Step.delete(:p), :expire(2, 0))]) == ""
+}
+
+test "a mention doesn't get past a block, and doesn't come back when that's lifted" {
+  (reader, other): (Person, Person) = each((:bob, :cy), (:cy, :bob))
+  steps: List<Step> = each([:block(reader, :ann), to_both], [to_both, :block(reader, :ann)])
+  expect feed_after(reader, steps) == "" and feed_after(other, steps) == "p"
+
+  lifted = steps + [:unblock(reader, :ann), :revise(:p, 1)]
+  expect feed_after(reader, lifted) == ""
+  expect feed_after(reader, lifted + [:mention(:q, :ann, 2, [reader])]) == "q"
+}
+
+test "an author can mention someone whom they've blocked" {
+  expect feed_after(:cy, [:block(:ann, :cy), to_both]) == "p"
+}
+
+test "a post whose id has been used mentions nobody" {
+  expect feed_after(:cy, [each(Step.post(:p, :ann, 1), :delete(:p)), to_both]) == ""
+}

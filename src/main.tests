@@ -385,7 +385,8 @@ fn marked_lines(steps: [Step], first: Int) -> Text {
   for index, step in steps {
     line = lines([step], first + index)
     text.add(match step {
-      :post(id, _, _) | :revise(id, _) => line.replace(`"text":"`, `"text":"` + "words of {id} ")
+      :post(id, _, _) | :mention(id, _, _, _) | :revise(id, _) =>
+        line.replace(`"text":"`, `"text":"` + "words of {id} ")
       else => line
     })
   }

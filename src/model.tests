@@ -10,6 +10,7 @@ pub type Few = Int where 0 <= it <= 3
 
 pub type Step =
   | post(Id, author: Person, second: Few)
+  | mention(Id, author: Person, second: Few, List<Person>)  // This is a post with mentions.
   | revise(Id, version: Few)
   | delete(Id)
   | follow(reader: Person, author: Person)
@@ -24,6 +25,10 @@ pub fn Step.action(self) -> Action {
     :post(id, author, second) => {
       at = Moment.from_seconds(second)
       :post(NewPost { id: id.name, author: author.name, at, text: "new" })
+    }
+    :mention(id, author, second, people) => {
+      (at, mentions) = (Moment.from_seconds(second), people.map(person => User(person.name)))
+      :post(NewPost { id: id.name, author: author.name, at, text: "new", mentions })
     }
     :revise(id, version) => :revise(Revision { id: id.name, text: "version {version}" })
     :delete(id) => :delete(Deletion { id: id.name })
@@ -47,6 +52,8 @@ pub type Model {
   used_ids: Set<Text> = Set(),
   // For each follow, this has the ids of the posts that it has brought.
   follows: Map<Pair, Set<Text>> = Map(),
+  // For each reader and author, this has the ids of the posts that mentions have brought.
+  mentions: Map<Pair, Set<Text>> = Map(),
   blocks: Set<Pair> = Set(),
 }
 
@@ -71,6 +78,7 @@ pub fn Model.apply(edit self, action: Action) {
     :block(block) => {
       @blocks.add(block)
       _ = @follows.swap_remove(block)
+      _ = @mentions.swap_remove(block)
     }
     :unblock(block) => @blocks.swap_remove(block)
     :visit(_) => {}
@@ -94,11 +102,18 @@ fn Model.add_post(edit self, new: NewPost) {
   for follow in @follows.keys() {
     if follow.author == new.author { @follows[follow].add(new.id) }
   }
+
+  for reader in new.mentions else [] {
+    named = Pair { reader, author: new.author }
+    if not @blocks.has(named) { @mentions.get_or_insert(named, Set()).add(new.id) }
+  }
 }
 
 pub fn Model.feed(self, reader: User) -> List<Post> {
   @posts.filter(post => {
-    @follows.get(Pair { reader, author: post.author }) is some(brought) and brought.has(post.id)
+    both = Pair { reader, author: post.author }
+    (@follows.get(both) is some(followed) and followed.has(post.id))
+      or (@mentions.get(both) is some(mentioned) and mentioned.has(post.id))
   })
 }
 

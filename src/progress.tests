@@ -59,3 +59,16 @@ test "an expiry is reported just as the deletions of its posts would be" (
   expect of(planner).unfinished == of(deleting).unfinished
   expect planner.backlog.count() == deleting.backlog.count()
 }
+
+test "each mentioned user's feed is counted once, as a post spreads and as it goes" {
+  // Bob's copy is the same one, whether it's for his follow or his mention.
+  (popular_at, feeds_left) = each((2, 2), (1, 3))
+  policy = Policy { popular_at, backfill: 0 }
+  var planner = Planner.new()
+  planner.consume_all([:follow(:bob, :ann), :mention(:p, :ann, 1, [:cy, :bob, :cy])], policy)
+  expect of(planner).unfinished[0] == Unfinished { kind: :post, id: "p", feeds_left }
+
+  for shard in 0..shard_count { planner.confirm(planner.backlog.first(shard, 99)) }
+  planner.consume_all([each(Step.delete(:p), :expire(2, 0))], policy)
+  expect of(planner).unfinished == [Unfinished { kind: :deletion, id: "p", feeds_left }]
+}
