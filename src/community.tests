@@ -115,3 +115,23 @@ test "an author can mention someone whom they've blocked" {
 test "a post whose id has been used mentions nobody" {
   expect feed_after(:cy, [each(Step.post(:p, :ann, 1), :delete(:p)), to_both]) == ""
 }
+
+test "leaving one user out of every mention changes no other feed or shared list" (
+  steps: List<Step>,
+  left_out: Person,
+  policy: (Few, Few),
+) {
+  without = steps.map(step => match step {
+    :mention(id, author, second, people) =>
+      Step.mention(id, author, second, people.filter(person => person != left_out))
+    else => step
+  })
+
+  given = Policy { popular_at: policy.0, backfill: policy.1 }
+  var stores = [check(steps, given), check(without, given)]
+  for edit store in stores {
+    store.slots.retain((slot, _) => slot.feed != :home(left_out.name))
+  }
+
+  expect stores[0] == stores[1]
+}

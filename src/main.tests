@@ -1141,3 +1141,115 @@ test "a post in a store from the first version can be paged and expired" with sc
     expect ids("bob") == ""
   })
 }
+
+test "a mention reaches a user who doesn't follow the author, and an edit can't redirect it"
+    with scenarios {
+  with_tool(() => {
+    input = """
+      \{"seq":1,"type":"follow","reader":"bob","author":"ann"}
+      \{"seq":2,"type":"follow","reader":"cy","author":"dee"}
+      \{"seq":3,"type":"post","id":"p1","author":"ann","at":"2027-01-07T09:00:00Z","text":"Lnch, Cy?","mentions":["cy","cy"]}
+      \{"seq":4,"type":"post","id":"p2","author":"ann","at":"2027-01-07T10:00:00Z","text":"Thanks, @cy and @eve","mentions":[]}
+      \{"seq":5,"type":"post","id":"p3","author":"dee","at":"2027-01-07T08:00:00Z","text":"Early"}
+      \{"seq":6,"type":"post","id":"p4","author":"dee","at":"2027-01-07T11:00:00Z","text":"Late"}
+      \{"seq":7,"type":"edit","id":"p1","text":"Lunch, Cy?","mentions":["eve"]}
+      """
+    expect run_command("run store", input: input)
+      == CommandResult { stderr: "fanout: settled after event 7\n" }
+    expect run_command("feed store cy --limit 5") == CommandResult {
+      stdout: """
+        \{"id":"p4","author":"dee","at":"2027-01-07T11:00:00.000Z","text":"Late","cursor":"2027-01-07T11:00:00.000Z/6"}
+        \{"id":"p1","author":"ann","at":"2027-01-07T09:00:00.000Z","text":"Lunch, Cy?","cursor":"2027-01-07T09:00:00.000Z/3"}
+        \{"id":"p3","author":"dee","at":"2027-01-07T08:00:00.000Z","text":"Early","cursor":"2027-01-07T08:00:00.000Z/5"}
+
+        """,
+    }
+
+    expect ids("eve") == "" and ids("bob") == "p2 p1"
+  })
+}
+
+test "a popular author's mentions outlast an unfollow, and may name the author" with scenarios {
+  with_tool(() => {
+    input = """
+      \{"seq":1,"type":"follow","reader":"bob","author":"ann"}
+      \{"seq":2,"type":"post","id":"q1","author":"ann","at":"2027-01-07T09:00:00Z","text":"Welcome, Bob and Cy","mentions":["bob","cy"]}
+      \{"seq":3,"type":"post","id":"q2","author":"ann","at":"2027-01-07T10:00:00Z","text":"For followers"}
+      \{"seq":4,"type":"post","id":"q3","author":"ann","at":"2027-01-07T11:00:00Z","text":"Note to self","mentions":["ann"]}
+      \{"seq":5,"type":"unfollow","reader":"bob","author":"ann"}
+      \{"seq":6,"type":"edit","id":"q1","text":"Welcome, both"}
+      """
+    expect run_command("run store --popular 1", input: input)
+      == CommandResult { stderr: "fanout: settled after event 6\n" }
+    expect run_command("feed store bob") == CommandResult {
+      stdout: """
+        \{"id":"q1","author":"ann","at":"2027-01-07T09:00:00.000Z","text":"Welcome, both"}
+
+        """,
+    }
+
+    expect run_command("feed store ann") == CommandResult {
+      stdout: """
+        \{"id":"q3","author":"ann","at":"2027-01-07T11:00:00.000Z","text":"Note to self"}
+
+        """,
+    }
+  })
+}
+
+test "a post with a bad mention stops the intake, and reaches nobody" with scenarios {
+  with_tool(() => {
+    input = """
+      \{"seq":1,"type":"post","id":"r1","author":"ann","at":"2027-01-07T09:00:00Z","text":"Hi","mentions":["cy"]}
+      \{"seq":2,"type":"post","id":"r2","author":"ann","at":"2027-01-07T10:00:00Z","text":"Hi again","mentions":["cy",""]}
+      \{"seq":3,"type":"post","id":"r3","author":"ann","at":"2027-01-07T11:00:00Z","text":"Still there?","mentions":["cy"]}
+      """
+    expect run_command("run store", input: input) == CommandResult {
+      exit_code: 1,
+      stderr: "fanout: settled after event 1\nfanout: line 2: \"mentions[1]\": can't be empty\n",
+    }
+
+    expect run_command("feed store cy") == CommandResult {
+      stdout: """
+        \{"id":"r1","author":"ann","at":"2027-01-07T09:00:00.000Z","text":"Hi"}
+
+        """,
+    }
+  })
+}
+
+test "a snapshot keeps who is mentioned, and --compact erases their copies' text" with scenarios {
+  with_tool(() => {
+    steps: List<Step> = [:follow(:bob, :ann), :mention(:p, :ann, 1, [:ann, :bob, :cy])]
+    command = "run store --popular {each(1, 2)} --compact"
+    expect run_command(command, input: lines(steps)).exit_code == 0
+
+    later = steps + [:unfollow(:bob, :ann), :block(:cy, :ann), :revise(:p, 3)]
+    expect run_command(command, input: lines(later)).exit_code == 0
+    expect_feeds_of(later)
+    expect ids("bob") == "p" and ids("cy") == ""
+
+    ending = each(Step.delete(:p), :expire(2, 0))
+    expect run_command(command, input: lines(later + [ending])).exit_code == 0
+    expect scenarios.count_files_containing("version 3") == 0
+  })
+}
+
+test "whatever fails, mentions arrive, and later deletions and blocks catch every copy"
+    with scenarios {
+  set_time_limit(120s)
+  with_tool(() => {
+    // The first post is copied, and the second is shared.
+    var steps: List<Step> = [:follow(:bob, :ann), :mention(:p, :ann, 1, [:cy, :bob])]
+    steps += [:follow(:ann, :ann), :mention(:q, :ann, 2, [:cy, :bob]), :unfollow(:bob, :ann)]
+    command = "run store --popular 2 --chunk 1"
+    expect run_command(command, input: lines(steps[..1])).exit_code == 0
+    _ = simulate(() => run_command(command, input: lines(steps)))
+    scenarios.power_loss()
+
+    consumed = json.parse(status()).at("consumed").int()
+    all_steps = steps[..consumed] + [:delete(:p), :block(:cy, :ann)]
+    expect run_command(command, input: lines(all_steps)).exit_code == 0
+    expect_feeds_of(all_steps)
+  })
+}

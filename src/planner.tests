@@ -139,3 +139,26 @@ test "a chunk of long posts is cut short, but never to nothing" {
   rig.planner.consume(Event { seq: rig.model.seq + 1, action: :revise(revision) }, rig.policy)
   expect rig.planner.next_chunk(shard_of(:bob), 9).size == 1
 }
+
+test "a block, a deletion or an expiry catches a mention that's on its way" {
+  var rig = Rig.new(Policy { popular_at: each(0, 9), backfill: 0 })
+  rig.consume([:mention(:p, :ann, 1, [:cy])])
+  rig.begin(shard_of(:cy), 1)
+  rig.consume([each(Step.block(:cy, :ann), :delete(:p), :expire(2, 0))])
+  rig.finish(shard_of(:cy))
+  expect rig.ids(:cy) == "p"
+  rig.settle()
+  expect rig.ids(:cy) == ""
+}
+
+test "a post that mentions a follower stays in their feed all through an unfollow" {
+  var rig = Rig.new(Policy { popular_at: each(1, 9), backfill: 0 })
+  rig.consume([:follow(:bob, :ann), :mention(:p, :ann, 1, [:bob])])
+  rig.settle()
+  rig.consume([:unfollow(:bob, :ann)])
+  while rig.planner.backlog.size > 0 {
+    rig.begin(shard_of(:bob), 1)
+    rig.finish(shard_of(:bob))
+    expect rig.ids(:bob) == "p"
+  }
+}
