@@ -189,9 +189,14 @@ pub fn Author.is_mentioned(self, reader: User, id: PostId) -> Bool {
   @mentions.get(id) is some(readers) and readers.has(reader)
 }
 
+// True if the reader's follow brings them this post.
+pub spec fn Author.is_followed(self, reader: User, id: PostId) -> Bool {
+  @followers.get(reader) is some(window) and @posts.get(id) is some(post) and window.covers(post)
+}
+
 // True if the reader should see this post, once work settles.
 pub spec fn Author.is_due(self, reader: User, id: PostId) -> Bool {
-  @followers.get(reader) is some(window) and @posts.get(id) is some(post) and window.covers(post)
+  @is_followed(reader, id) or @is_mentioned(reader, id)
 }
 
 // True if the post is one of the author's latest `count`.
@@ -205,13 +210,14 @@ pub spec fn Author.is_expiring(self, id: PostId, before: Moment, keep: Int) -> B
   @posts.get(id) is some(post) and post.at < before and not @is_recent(id, keep)
 }
 
-// A follower gets each post in their window by just one route, and nobody else gets it by either.
+// A reader gets just the posts that they're due, and each by just one route unless it mentions
+// them.
 pub proof fn reaches_each_follower_once(author: Author, reader: User, id: PostId) {
   spec is_copied = author.wanted(copy_slot(reader, id)) is some(:post(_))
   spec is_linked = author.wanted(link_slot(reader, author.name)) is some(:link(linked))
     and author.wanted(shared_slot(author.name, id)) is some(:post(listed))
     and linked.covers(listed)
-  claim not (is_copied and is_linked)
+  claim if author.is_mentioned(reader, id) { is_copied } else { not (is_copied and is_linked) }
   claim author.is_due(reader, id) == (is_copied or is_linked)
 }
 
@@ -223,8 +229,13 @@ pub spec fn is_complete(stale: [Slot], before: Author, after: Author) -> Bool {
 pub spec fn changes_only_post(id: PostId, before: Author, after: Author) -> Bool {
   identical(after.followers, before.followers)
     and identical(after.blocked_by, before.blocked_by)
-    and every other: PostId {
+    and (every other: PostId {
       other == id or after.posts.get(other) == before.posts.get(other)
+    })
+    and every reader: User {
+      every other: PostId {
+        other == id or after.is_mentioned(reader, other) == before.is_mentioned(reader, other)
+      }
     }
 }
 
@@ -234,6 +245,10 @@ pub fn Author.publish(edit self, post: Post, mentions: [User], popular_at: Int) 
   claim is_complete(result, old self, self)
   claim changes_only_post(post.id, old self, self)
   claim @posts.get(post.id) == post
+  claim every reader: User {
+    @is_mentioned(reader, post.id) == (mentions.has(reader) and not @blocked_by.has(reader))
+  }
+
   claim @shared_posts.has(post.id) == (@followers.size >= popular_at)
   claim every reader, window in old @followers {
     @followers.get(reader) == window and window.covers(post)
@@ -248,12 +263,20 @@ pub fn Author.publish(edit self, post: Post, mentions: [User], popular_at: Int) 
 
   var stale = List<Slot>()
   if not @has_shared_list {
-    for reader, _ in @followers { stale.push(link_slot(reader, @name)) }
+    for reader, _ in @followers {
+      invariant every other, _ in @followers {
+        _rest.has(other) or stale.has(link_slot(other, @name))
+      }
+
+      stale.push(link_slot(reader, @name))
+    }
+
     @has_shared_list = true
   }
 
   @shared_posts.add(post.id)
-  stale + @slots_of_post(post.id)
+  stale.append(@slots_of_post(post.id))
+  stale
 }
 
 pub fn Author.revise(edit self, id: PostId, text: Str) -> List<Slot> {
@@ -321,21 +344,57 @@ pub fn Author.note_slots(self, ids: [PostId], edit stale: Stale) {
   }
 
   stale.sweep.add(copied, @followers)
-  for id in ids { @note_mentions(id, edit stale.sweep) }
+  spec noted = stale
+  for at, id in ids {
+    invariant identical(stale.slots, noted.slots)
+    invariant every slot: Slot {
+      if noted.sweep.has(slot) { stale.sweep.has(slot) }
+    }
+
+    invariant every reader: User {
+      every done in 0..at {
+        if @is_only_mentioned(reader, ids[done]) { stale.sweep.has(copy_slot(reader, ids[done])) }
+      }
+    }
+
+    @note_mentions(id, edit stale.sweep)
+  }
+}
+
+spec fn Author.is_only_mentioned(self, reader: User, id: PostId) -> Bool {
+  @is_mentioned(reader, id)
+    and @posts.get(id) is some(post)
+    and not @copies_to_follower(reader, post)
 }
 
 // Adds the copies of this post that only its mentions call for, so that none is counted twice.
 fn Author.note_mentions(self, id: PostId, edit sweep: Sweep) {
+  claim every slot: Slot {
+    if (old sweep).has(slot) { sweep.has(slot) }
+  }
+
+  claim every reader: User {
+    if @is_only_mentioned(reader, id) { sweep.has(copy_slot(reader, id)) }
+  }
+
   readers = @mentions.get(id) else return
   post = @posts[id]
   var windows = Map<User, Window>()
   for reader in readers {
+    invariant every other in readers {
+      if not _rest.has(other) and not @copies_to_follower(other, post) {
+        windows.get(other) is some(window) and window.covers(post)
+      }
+    }
+
     if not @copies_to_follower(reader, post) {
       windows[reader] = Window { after: post.seq, oldest: post.position() }
     }
   }
 
-  sweep.add(Map.of_pairs([(id, post.position())]), windows)
+  var batch: Batch = Map()
+  batch[id] = post.position()
+  sweep.add(batch, windows)
 }
 
 // Returns the posts that an expiry takes, oldest first.
@@ -365,6 +424,7 @@ pub fn Author.expiring(self, before: Moment, keep: Count) -> List<PostId> {
 
 pub spec fn changes_only_follow_of(reader: User, before: Author, after: Author) -> Bool {
   identical(after.posts, before.posts)
+    and identical(after.mentions, before.mentions)
     and identical(after.blocked_by, before.blocked_by)
     and every other: User {
       other == reader or after.followers.get(other) == before.followers.get(other)
@@ -381,7 +441,7 @@ pub fn Author.add_follower(edit self, reader: User, backfill: Size) -> List<Slot
     @followers.get(reader) == window
   } else {
     every id: PostId {
-      @is_due(reader, id) == (@followers.has(reader) and @is_recent(id, backfill))
+      @is_followed(reader, id) == (@followers.has(reader) and @is_recent(id, backfill))
     }
   }
 
@@ -408,14 +468,37 @@ pub fn Author.remove_follower(edit self, reader: User) -> List<Slot> {
 pub fn Author.add_block(edit self, reader: User) -> List<Slot> {
   claim is_complete(result, old self, self)
   claim @blocked_by.has(reader)
-
-  var stale = @remove_follower(reader)
-  for id, edit readers in @mentions {
-    if readers.swap_remove(reader) { stale.push(copy_slot(reader, id)) }
+  claim every other: User {
+    every id: PostId {
+      @is_mentioned(other, id) == ((old self).is_mentioned(other, id) and other != reader)
+    }
   }
 
+  var stale = @remove_follower(reader)
+  stale.append(remove_mentions(edit @mentions, reader))
   @blocked_by.add(reader)
   stale
+}
+
+// Returns the reader's slots for the posts that mentioned them.
+fn remove_mentions(edit mentions: Map<PostId, Set<User>>, reader: User) -> List<Slot> {
+  claim every id: PostId { mentions.has(id) == (old mentions).has(id) }
+  claim every id, readers in mentions {
+    every other: User {
+      readers.has(other) == ((old mentions)[id].has(other) and other != reader)
+    }
+  }
+
+  claim every id, readers in old mentions {
+    if readers.has(reader) { result.has(copy_slot(reader, id)) }
+  }
+
+  var slots = List<Slot>()
+  for id, edit readers in mentions {
+    if readers.swap_remove(reader) { slots.push(copy_slot(reader, id)) }
+  }
+
+  slots
 }
 
 pub fn Author.remove_block(edit self, reader: User) {
@@ -456,11 +539,14 @@ fn Author.slots_of_post(self, id: PostId) -> List<Slot> {
   slots
 }
 
-// Returns every slot of this reader's feed that should hold something of the author's.
+// Returns every slot of this reader's feed that should hold something of the author's, apart from
+// those that only a mention calls for.
 fn Author.slots_of_follower(self, reader: User) -> List<Slot> {
   claim every item: Item {
     slot = Slot { feed: :home(reader), item }
-    @wanted(slot) is none or result.has(slot)
+    @wanted(slot) is none
+      or result.has(slot)
+      or (item is :post(id) and @is_only_mentioned(reader, id))
   }
 
   window = @followers.get(reader) else return []

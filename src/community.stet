@@ -40,11 +40,23 @@ pub spec fn Community.has_block(self, pair: Pair) -> Bool {
   @authors.get(pair.author) is some(author) and author.blocked_by.has(pair.reader)
 }
 
-// True if the reader should see this post, once work settles.
-pub spec fn Community.is_due(self, reader: User, id: PostId) -> Bool {
+// True if the reader's follow brings them this post.
+pub spec fn Community.is_followed(self, reader: User, id: PostId) -> Bool {
   @author_of.get(id) is some(name)
     and @authors.get(name) is some(author)
-    and author.is_due(reader, id)
+    and author.is_followed(reader, id)
+}
+
+// True if a mention brings the reader this post.
+pub spec fn Community.is_mentioned(self, reader: User, id: PostId) -> Bool {
+  @author_of.get(id) is some(name)
+    and @authors.get(name) is some(author)
+    and author.is_mentioned(reader, id)
+}
+
+// True if the reader should see this post, once work settles.
+pub spec fn Community.is_due(self, reader: User, id: PostId) -> Bool {
+  @is_followed(reader, id) or @is_mentioned(reader, id)
 }
 
 // True if the post is one of its author's latest `count`.
@@ -151,11 +163,11 @@ pub fn Community.apply(edit self, event: Event, policy: Policy) -> Stale {
   // A follow brings in the recent posts and each later one, and they stay for as long as it does.
   claim every reader: User {
     every id: PostId {
-      @is_due(reader, id)
+      @is_followed(reader, id)
         == if @post(id) is some(post) {
           pair = Pair { reader, author: post.author }
           is_brought = if (old self).has_follow(pair) {
-            (old self).is_due(reader, id) or (old self).post(id) is none
+            (old self).is_followed(reader, id) or (old self).post(id) is none
           } else {
             @is_recent(id, policy.backfill)
           }
@@ -164,6 +176,32 @@ pub fn Community.apply(edit self, event: Event, policy: Policy) -> Stale {
         } else {
           false
         }
+    }
+  }
+
+  // A new post is due to those whom it names, until it goes or they block its author.
+  claim every reader: User {
+    every id: PostId {
+      is_named = event.action is :post(new) and new.id == id and names(new, reader)
+      @is_mentioned(reader, id)
+        == (@post(id) is some(post)
+          and not @has_block(Pair { reader, author: post.author })
+          and if (old self).post(id) is none {
+            is_named
+          } else {
+            (old self).is_mentioned(reader, id)
+          })
+    }
+  }
+
+  // Nobody has to follow an author to get a post that mentions them.
+  claim every reader: User {
+    if event.action is :post(new)
+        and names(new, reader)
+        and (old self).post(new.id) is none
+        and not (old @deleted).has(new.id)
+        and not (old self).has_block(Pair { reader, author: new.author }) {
+      @is_due(reader, new.id)
     }
   }
 
@@ -186,6 +224,34 @@ pub fn Community.apply(edit self, event: Event, policy: Policy) -> Stale {
   Stale { slots }
 }
 
+// A post's mentions change nothing that's due, but for that post to those whom they name. This is
+// a proof that makes two edits, and the program never calls it.
+pub fn mentions_change_no_other_feed(
+  before: Community,
+  new: NewPost,
+  policy: Policy,
+) -> ProofOnly<Bool> {
+  claim result
+
+  seq = before.consumed + 1
+  var named = copy before, plain = copy before
+  _ = named.apply(Event { seq, action: :post(new) }, policy)
+  _ = plain.apply(Event { seq, action: :post(NewPost { ..new, mentions: none }) }, policy)
+  proof_only(
+    every reader: User {
+      every id: PostId {
+        named.post(id) == plain.post(id)
+          and (named.is_due(reader, id) == plain.is_due(reader, id)
+            or (id == new.id and names(new, reader)))
+      }
+    }
+  )
+}
+
+spec fn names(post: NewPost, user: User) -> Bool {
+  post.mentions is some(mentions) and mentions.has(user)
+}
+
 fn Community.author(edit self, name: User) -> edit Author {
   @authors.get_or_insert(name, Author.new(name))
 }
@@ -196,7 +262,14 @@ fn Community.publish(edit self, new: NewPost, seq: Int, popular_at: Int) -> List
 
   @author_of[new.id] = new.author
   post = Post { id: new.id, author: new.author, at: new.at, seq, text: new.text }
-  @author(new.author).publish(post, new.mentions else [], popular_at)
+  stale = @author(new.author).publish(post, new.mentions else [], popular_at)
+  prove every name, author in @authors {
+    every id, _ in author.posts {
+      if id == new.id { name == new.author } else { (old @author_of).get(id) == name }
+    }
+  }
+
+  stale
 }
 
 fn Community.revise(edit self, id: PostId, text: Str) -> List<Slot> {
@@ -262,7 +335,12 @@ spec fn lacks_only(ids: [PostId], before: Community, after: Community) -> Bool {
     and (every pair: Pair { after.has_block(pair) == before.has_block(pair) })
     and (every reader: User {
       every id: PostId {
-        after.is_due(reader, id) == (before.is_due(reader, id) and not ids.has(id))
+        after.is_followed(reader, id) == (before.is_followed(reader, id) and not ids.has(id))
+      }
+    })
+    and (every reader: User {
+      every id: PostId {
+        after.is_mentioned(reader, id) == (before.is_mentioned(reader, id) and not ids.has(id))
       }
     })
     and every slot: Slot {
