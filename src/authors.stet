@@ -403,6 +403,8 @@ pub fn Author.expiring(self, before: Moment, keep: Count) -> List<PostId> {
 
   oldest_kept = @oldest_of_latest(keep)
   spec entries = @timeline.entries()
+
+  // Every post is on the timeline, and those that expire are at its start.
   prove every id, post in @posts {
     any at in 0..entries.size {
       entries[at].key == post.position() and entries[at].value == id
@@ -411,6 +413,7 @@ pub fn Author.expiring(self, before: Moment, keep: Count) -> List<PostId> {
 
   var ids = List<PostId>()
   for entry in @timeline.iter() {
+    // The ids so far are those of the timeline's first entries, and each of them expires.
     invariant ids.size <= entries.size and _rest.entries() == entries[ids.size..]
     invariant every at in 0..ids.size { ids[at] == entries[at].value }
     invariant every id in ids { @is_expiring(id, before, keep) }
