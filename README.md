@@ -1,6 +1,6 @@
 # fanout
 
-A worker that copies new posts into followers' feeds in resumable chunks. It serves recently active readers first, gives very popular authors one shared list that feeds link to, and chases edits, deletions and blocks through unfinished work. Feeds can be read a page at a time, and old posts can expire.
+A worker that copies new posts into followers' feeds in resumable chunks. It serves recently active readers first, gives very popular authors one shared list that feeds link to, and chases edits, deletions and blocks through unfinished work. A post also reaches the users whom it mentions. Feeds can be read a page at a time, and old posts can expire.
 
 ## Using it
 `stet build` writes the program to tmp/main.
@@ -30,12 +30,18 @@ Each event is a line of JSON. `seq` numbers them from 1 with no gaps, for the wh
 
 | `type` | Other fields |
 |-|-|
-| `post` | `id`, `author`, `at` (RFC 3339), `text` |
+| `post` | `id`, `author`, `at` (RFC 3339), `text`, and optionally `mentions` (a list of names) |
 | `edit` | `id`, `text` |
 | `delete` | `id` |
 | `follow`, `unfollow`, `block`, `unblock` | `reader`, who does it, and `author` |
 | `visit` | `reader`, who is active now |
 | `expire` | `before` (RFC 3339), and optionally `keep` (from 0) |
+
+**Mentions.** A post with `"mentions":["cy"]` also goes to Cy's feed, whether or not he follows its author, and is printed there like any other. The text is never searched for names.
+- A name may be new, or the author's own, and one that's listed twice counts once. Anything but a list of names, even null, makes a bad event.
+- A mention isn't a follow. It brings in no other post, doesn't count towards `--popular`, makes nobody active, and outlasts an unfollow.
+- Edits, deletions and expiries reach mentioned users too, and `status` counts their feeds. An edit can't change who is mentioned.
+- A mention doesn't reach a user who has blocked the author. A block also removes earlier ones, and lifting it brings none back.
 
 **Expiry.** An `expire` deletes every post that's dated strictly earlier than `before`, except each author's latest `keep`. `status` shows its unfinished work as those posts' deletions, and `--compact` gives the space back. Later events wait for it, but a drain doesn't.
 
@@ -67,15 +73,19 @@ Stores from earlier versions open as they are, but those versions may not read o
 ## How it works
 Each event marks *slots* as stale, where a slot is the place of one item in one feed. Meanwhile a writer for each of the store's 17 shards takes chunks of stale slots, and writes whatever they should hold at that moment. If an event overtakes a chunk on its way, those slots stay in the backlog and are written again. A journal records the events, the settled slots and the number of each shard's latest chunk. src/planner.stet and src/worker.stet are the places to start reading.
 
-The worker keeps all follows and live posts in memory, and one shard at a time while it compacts that. A million follows take up to about 1 GB at the peak, and it wrote 4.5 million copies in 13 s on one core. Editing or deleting a copied post looks at all of its author's followers, and an unfollow looks at all of their posts.
+The worker keeps all follows, live posts and their mentions in memory, and one shard at a time while it compacts that. A million follows take up to about 1 GB at the peak, and it wrote 4.5 million copies in 13 s on one core. Editing or deleting a copied post looks at all of its author's followers, and an unfollow looks at all of their posts.
 
-An expiry looks at every author. It keeps its removals as the posts that expired and the follows that brought them in (src/sweeps.stet), and lists a feed's slots only when that feed's turn comes. On a 2 GB store, removing 6.4 million copies took 9 s and 300 MB, about half of which was for compacting a shard. Deleting the same posts one by one took 11 s and 640 MB.
+Each mentioned user gets a copy, even of a shared post. A post that mentions 2 million took 16 s and 1.6 GB. A block looks at all of the author's posts that mention anyone, which took 0.4 ms for 50,000 of them.
+
+An expiry looks at every author. It keeps its removals as the posts that expired and the follows and mentions that brought them in (src/sweeps.stet), and lists a feed's slots only when that feed's turn comes. On a 2 GB store, removing 6.4 million copies took 9 s and 300 MB, about half of which was for compacting a shard. Deleting the same posts one by one took 11 s and 640 MB.
 
 ## What's proved
 **Settled feeds.** src/settling.stet proves the first two of these for the real planner, with events, single writes, journal syncs and crashes in any order.
 - Once work settles, no feed holds a deleted or expired post, or one from an author whom its reader has blocked and not since unblocked.
 - Once work settles, a feed has every post that its reader is due, with its latest text, and no other.
 - A follow makes the author's latest `--backfill` posts due to the reader, and each post that arrives later. They stay due until they're deleted or expire, or an unfollow or a block ends the follow. An edit changes only a post's text.
+- A new post is also due to each user in its `mentions` who doesn't have its author blocked, with or without a follow. It stays due until it's deleted or expires, or they block the author. Nothing but a follow or a mention makes a post due.
+- A post's mentions change nothing that's due to anyone, except that post to the users whom they name. They start no follow, and make nobody active.
 - Whatever the store holds, the feed that's put together for a reader has no post twice, and is in order of posting time. It has just their own copies, and the shared posts that their links cover.
 
 That proof stops at the disk. It supposes that a stored write stays stored, and that after a crash the journal brings back the planner as it was at its last sync or later.
@@ -101,17 +111,17 @@ That proof stops at the disk. It supposes that a stored write stays stored, and 
 - No log is opened before the check for lost parts has passed, and a run doesn't report how it ended until the check that every part is there has passed. What those checks find on the disk is only tested.
 - No event is consumed and no chunk is written until the shards have been compared with the journal. That passes just when no shard's latest chunk has a lower number than the journal's, or follows an event that the journal lacks. Numbering the chunks in order, and reading the numbers back, is only tested.
 - With `--compact`, the last step for a log succeeds only if it compacted that log or the worker is draining. That every log gets this step, and that the text is then gone, is only tested.
-- Rebuilding an author or the backlog from its saved form succeeds, and loses no post, follow, block, waiting slot or reader's activity. Turning that form into bytes and back is only tested.
+- Rebuilding an author or the backlog from its saved form succeeds, and loses no post, mention, follow, block, waiting slot or reader's activity. Turning that form into bytes and back is only tested.
 
 These claims are about calls that return. None rules out a panic, or says that work ever settles.
 
 ## What's only tested
 - That work settles, and that the running program's feeds match a plain model's. That includes how its tasks are put together: one writer for each shard, waking them when there's work, and passing on the options.
-- Reading events from JSON, loading a feed's shards, printing feeds, `status`, messages and exit codes.
-- That an expiry writes only to the feeds that deletions would, and that later events wait for it. Its time and memory are measured by test/expiry.py.
+- Reading events from JSON, their mentions included, loading a feed's shards, printing feeds, `status`, messages and exit codes.
+- That an expiry writes only to the feeds that deletions would, and that later events wait for it. Its time and memory are measured by test/expiry.py, and with mentions by test/mentions.py.
 - Refusing a store that has lost a part or has an older copy of one, and opening one from the first version.
 - Replaying the journal, the store's files, and draining. So is compaction, with feeds read meanwhile, that it erases deleted text, that a drain doesn't wait for it, and that short runs don't let the files grow without bound.
 - Recovery from kills, power cuts and a failing disk, on a simulated machine, while a store is created, while posts spread or expire and while logs are compacted. That includes that the store isn't refused afterwards. The gate tries about a ninth of the possible single faults. test/load.py also stops and kills the real program.
 
 ## What's checked at run time
-- A journal that lacks an event, or whose snapshot has authors and posts that disagree, or an expiry that refers to posts which it lacks, is refused as damaged. So is a feed whose shard has a record that can't be read.
+- A journal that lacks an event, or whose snapshot has authors, posts and mentions that disagree, or an expiry that refers to posts which it lacks, is refused as damaged. So is a feed whose shard has a record that can't be read.
