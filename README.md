@@ -80,7 +80,9 @@ Each mentioned user gets a copy, even of a shared post. A post that mentions 2 m
 An expiry looks at every author. It keeps its removals as the posts that expired and the follows and mentions that brought them in (src/sweeps.stet), and lists a feed's slots only when that feed's turn comes. On a 2 GB store, removing 6.4 million copies took 9 s and 300 MB, about half of which was for compacting a shard. Deleting the same posts one by one took 11 s and 640 MB.
 
 ## What's proved
-**Settled feeds.** src/settling.stet proves the first two of these for the real planner, with events, single writes, journal syncs and crashes in any order.
+These rules are about calls that return. None rules out a panic, or says that work ever settles or how long it takes. Where one names `--backfill` or `--popular`, it's proved that the worker is given that option, but only tested that the worker hands it on to each event.
+
+**Settled feeds.** A post is *due* to a reader if it belongs in their feed. src/settling.stet proves the first two of these for the real planner, with events, single writes, journal syncs and crashes in any order.
 - Once work settles, no feed holds a deleted or expired post, or one from an author whom its reader has blocked and not since unblocked.
 - Once work settles, a feed has every post that its reader is due, with its latest text, and no other.
 - A follow makes the author's latest `--backfill` posts due to the reader, and each post that arrives later. They stay due until they're deleted or expire, or an unfollow or a block ends the follow. An edit changes only a post's text.
@@ -93,13 +95,15 @@ That proof stops at the disk. It supposes that a stored write stays stored, and 
 **Expiry.** An expiry takes just the live posts that are dated earlier than `before` and aren't among their author's latest `keep`, or `--backfill` if that's left out. Their ids stay used. It changes no other post, follow or block, and makes nobody active.
 
 **Pages.**
-- A page has only posts of the feed that are strictly between its cursors, newest first, and no more than its limit. It leaves one of those out only if it's full, and then only from the old end, or with `--after` from the new end.
-- The page that goes on from its last cursor (with `--after`, its first) ranges over just the posts that it left out, and a page is only empty if there are none. So a post that stays in the feed is shown once, since its time and `seq` never change. This supposes that no two posts in a feed have the same `seq`, which is only tested, as are printing and reading cursors and passing on the options.
+- A page has the feed's posts that are strictly between its cursors, newest first. If there are more than its limit, it has just that many: the newest, or with `--after` the oldest.
+- If you go on from each page's last cursor (with `--after`, its first) until a page is empty, you see each post in that range once, provided that it's in the feed from your first page to your last.
 
-**Popular authors.** An author puts a new post in their shared list just when they have at least the threshold's number of followers. The worker is given `--popular` as that threshold. That it hands it on to each event is only tested.
+That doesn't cover a post that reaches the feed while you're paging. You miss it if it lands at a place that you've passed, which can happen when you catch up while the worker is writing, even if posts arrive in time order (see REVIEWS.md). The proof also supposes that no two posts in a feed have the same `seq`. That's only tested, as are printing and reading cursors and passing on the options.
+
+**Popular authors.** A new post goes in its author's shared list just when they have at least `--popular` followers.
 
 **The backlog.**
-- A run counts no unfinished work just when no slot is waiting. Its size is the number of slots that are listed, which leaves out most of an expiry's. Counting those is only tested.
+- A run's count of unfinished writes is 0 just when no slot is waiting. That any other count is right is only tested.
 - A writer that asks for a chunk gets one if its shard has any slot waiting, unless the worker is stopping.
 - A chunk never takes a slot while leaving behind one of a more recently active reader in the same shard, and that includes an expiry's. A chunk that's already under way isn't overtaken.
 - Confirming a chunk settles just those slots for which it wrote what they should now hold.
@@ -108,12 +112,10 @@ That proof stops at the disk. It supposes that a stored write stays stored, and 
 - A line is skipped as a repeat just when the `seq` that's read from it has been consumed. Only the next event is consumed, and none after a line that was refused.
 - An event is added to the journal before it's consumed. A chunk is stored only after the journal has been synced, and is confirmed only after it has been stored. The journal is then told of just the slots that it settled. That the right bytes are written is only tested.
 - A whole shard is read for compaction only while holding a permit, and there's just one permit. The memory itself is only measured, by test/compaction.py and by hand with slow/memory.py.
-- No log is opened before the check for lost parts has passed, and a run doesn't report how it ended until the check that every part is there has passed. What those checks find on the disk is only tested.
+- A run opens no log for writing before the check for lost parts has passed, and doesn't say "settled" or "drained" until the check that every part is there has passed. What those checks find on the disk is only tested.
 - No event is consumed and no chunk is written until the shards have been compared with the journal. That passes just when no shard's latest chunk has a lower number than the journal's, or follows an event that the journal lacks. Numbering the chunks in order, and reading the numbers back, is only tested.
-- With `--compact`, the last step for a log succeeds only if it compacted that log or the worker is draining. That every log gets this step, and that the text is then gone, is only tested.
+- With `--compact`, a log that can't be compacted is an error, unless the worker is draining. That the run tries every log and reports that error, and that the text is then gone, is only tested.
 - Rebuilding an author or the backlog from its saved form succeeds, and loses no post, mention, follow, block, waiting slot or reader's activity. Turning that form into bytes and back is only tested.
-
-These claims are about calls that return. None rules out a panic, or says that work ever settles.
 
 ## What's only tested
 - That work settles, and that the running program's feeds match a plain model's. That includes how its tasks are put together: one writer for each shard, waking them when there's work, and passing on the options.
