@@ -1253,3 +1253,76 @@ test "whatever fails, mentions arrive, and later deletions and blocks catch ever
     expect_feeds_of(all_steps)
   })
 }
+
+// A reader who catches up, going on from each page's first cursor. `shown` is oldest first.
+data CatchingUp { reader: Text, cursor: Text? = none, shown: List<Text> = [] }
+
+// Returns false if the page was empty.
+fn CatchingUp.read_page(edit self, limit: Int = 50) -> Bool {
+  from = if @cursor is some(cursor) { "--after {cursor}" } else { "" }
+  page = page_of(@reader, "--limit {limit} {from}")
+  (_, first_cursor) = page.first() else return false
+  @cursor = first_cursor
+  @shown.append(page.reversed().map(post => post.0))
+  true
+}
+
+// Returns the events as lines of input, numbered from `first`.
+fn numbered(members: [Text], first: Int = 1) -> Text {
+  var text = ""
+  for index, each in members { text.add("\{\"seq\":{first + index},{each}}\n") }
+  text
+}
+
+fn follow_event(reader: Str, author: Str) -> Text {
+  "\"type\":\"follow\",\"reader\":\"{reader}\",\"author\":\"{author}\""
+}
+
+fn post_event(id: Str, author: Str, second: Int) -> Text {
+  at = json.encode(Moment.from_seconds(second))
+  "\"type\":\"post\",\"id\":\"{id}\",\"author\":\"{author}\",\"at\":{at},\"text\":\"\""
+}
+
+// Returns some readers whose feeds are in Bob's shard.
+fn neighbors(count: Int) -> List<Text> {
+  all_readers = List.filled_by(40 * count, n => "r{n}")
+  copy all_readers.filter(reader => home_shard(reader) == home_shard("bob"))[..count]
+}
+
+const star_command = "run store --popular 10 --chunk 1"
+
+// As events 1 to 20, Bob follows Ann and Star, and goes last in his shard. Only Star is popular.
+fn settle_ann_and_star() {
+  var members: List<Text> = [follow_event("bob", "ann"), follow_event("bob", "star")]
+  members += neighbors(8).map(reader => follow_event(reader, "ann"))
+  members += neighbors(9).map(reader => follow_event(reader, "star"))
+  members.push(post_event("first", "star", 0))
+  expect run_command(star_command, input: numbered(members)).exit_code == 0
+}
+
+// Returns a worker that has been sent these events, and takes a while over each chunk.
+fn start_slowly(members: [Text], first: Int = 21) -> scenarios.HostProcess {
+  sim.set_max_delay(0ms)
+  running = start_command(star_command)
+  scenarios.wait(1s)
+  scenarios.set_disk_fault(:slow(100ms))
+  running.type_text(numbered(members, first))
+  running
+}
+
+test "catching up doesn't skip a copy that a later shared post overtakes" with scenarios {
+  with_tool(() => {
+    settle_ann_and_star()
+    var bob = CatchingUp { reader: "bob" }
+    expect bob.read_page()
+
+    _running = start_slowly([post_event("copied", "ann", 1), post_event("shared", "star", 2)])
+    for _ in 0..20 {
+      scenarios.wait(500ms)
+      _ = bob.read_page()
+    }
+
+    expect ids("bob") == "shared copied first"
+    expect bob.shown == ["first", "copied", "shared"]
+  })
+}
