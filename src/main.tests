@@ -1,8 +1,10 @@
 // These tests run the real main on a simulated machine.
 import codec
+import random
 import sim
 import server/scenarios { CommandResult, becomes_true, run_command, start_command }
-import ./model { Few, Id, Model, Person, Step }
+import ./model { Few, Id, Model, Person, Step, Timeline }
+import ./events
 
 fn with_tool(scene: fn()) { scenarios.run(main, autostart: false, scene) }
 
@@ -1324,5 +1326,81 @@ test "catching up doesn't skip a copy that a later shared post overtakes" with s
 
     expect ids("bob") == "shared copied first"
     expect bob.shown == ["first", "copied", "shared"]
+  })
+}
+
+type Interruption = drain | kill | power_loss
+
+const braces = ascii_set("\{}")
+
+fn action_lines(actions: [events.Action]) -> Text {
+  numbered(actions.map(action => "{json.encode(action).trim_chars(braces)}"))
+}
+
+fn interrupt(running: scenarios.HostProcess, how: Interruption) {
+  match how {
+    :drain => running.signal(:term)
+    :kill => running.signal(:kill)
+    :power_loss => scenarios.power_loss()
+  }
+
+  _ = running.wait_for_exit(1m)
+}
+
+// A page may only leave out a post of the feed if `status` has an earlier one, or a link to do.
+fn expect_no_needless_hold(reader: Str) {
+  unfinished = json.parse(status()).at("unfinished").items().map(work => work.at("id").text())
+  on_page = page_of(reader, "--limit 999").map(post => post.0)
+  for id in ids(reader).words() {
+    if not on_page.has("{id}") { expect unfinished.any(other => seq_in(other) < seq_in(id)) }
+  }
+}
+
+// Returns 0 for an author's name.
+fn seq_in(id: Str) -> Int { id.trim_prefix("p").to_int() else 0 }
+
+// A scene with parameters is only tried a few times, so this draws its own cases.
+test "catching up shows each new post once, however the worker is written to and stopped"
+    with scenarios {
+  set_time_limit(120s)
+  var rng = random.new(each(0..10))
+  with_tool(() => {
+    command = "run store --popular 3 --chunk {1 + rng.below(2)} --backfill 1"
+    var timeline = Timeline.new(1)
+    expect run_command(command, input: action_lines(timeline.actions)).exit_code == 0
+
+    var readers =
+      Person.all.map(reader => CatchingUp { reader: reader.name, cursor: "1969-01-01T00:00:00Z/1" })
+    var worker: scenarios.HostProcess? = none
+    for _ in 0..8 {
+      running = worker.take() else start_command(command)
+      scenarios.wait(200ms)
+      scenarios.set_disk_fault(:slow(100ms), optional: true)
+      for _ in 0..=rng.below(4) {
+        for _ in 0..rng.below(5) { _ = timeline.add(model.draw_step(edit rng)) }
+        running.type_text(action_lines(timeline.actions))
+        scenarios.wait(50ms * (1 + rng.below(6)))
+        for edit reader in readers { _ = reader.read_page(1 + rng.below(3)) }
+      }
+
+      if Interruption.all.get(rng.below(4)) is some(how) {
+        interrupt(running, how)
+        for edit reader in readers {
+          while reader.read_page() {}
+          expect_no_needless_hold(reader.reader)
+        }
+      } else {
+        worker = running
+      }
+
+      scenarios.set_disk_fault(:ok)
+    }
+
+    if worker is some(running) { interrupt(running, :drain) }
+    expect run_command(command, input: action_lines(timeline.actions)).exit_code == 0
+    for index, edit reader in readers {
+      while reader.read_page() {}
+      timeline.expect_caught_up(Person.all[index], reader.shown)
+    }
   })
 }

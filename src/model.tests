@@ -1,5 +1,6 @@
 // A plain model of what each reader should see once work settles. It knows nothing of slots,
 // windows, chunks or popularity, and calls none of the program's code.
+import random
 import ./events { Action, Deletion, Expiry, NewPost, Pair, Revision, Visit }
 import ./feeds { Post, User }
 
@@ -119,3 +120,79 @@ pub fn Model.feed(self, reader: User) -> List<Post> {
 
 // Returns none if there's no such post, or it has been deleted or has expired.
 pub fn Model.text_of(self, id: Str) -> Text? { @posts.first_where(post => post.id == id)?.text }
+
+// A history in which posts arrive in time order, each with an id of its own.
+pub type Timeline {
+  pub readonly model: Model,
+  pub readonly actions: List<Action> = [],
+  posts: List<Post> = [],
+  // For each reader, this has the posts that came to them when they were made, and have stayed.
+  new_posts: Map<Person, List<Text>> = Map(),
+}
+
+// It starts with three followers for Ann, two for Cy and one for Bob.
+pub fn Timeline.new(backfill: Size) -> Timeline {
+  var timeline = Timeline { model: Model.new(backfill) }
+  for reader in Person.all { _ = timeline.add(:follow(reader, :ann)) }
+  for step in [Step.follow(:bob, :cy), :follow(:cy, :cy), :follow(:cy, :bob)] {
+    _ = timeline.add(step)
+  }
+
+  timeline
+}
+
+// Most steps are posts, and follows are made more often than they're ended.
+pub fn draw_step(edit rng: random.Rng) -> Step {
+  (one, other) = (Person.all[rng.below(3)], Person.all[rng.below(3)])
+  (id, few) = (Id.all[rng.below(3)], Few(rng.below(4)))
+  match rng.below(24) {
+    0..=9 => :post(id, one, 0)
+    10..=12 => :mention(id, one, 0, [other])
+    13..=16 => :follow(one, other)
+    17 => :unfollow(one, other)
+    18 => :block(one, other)
+    19 | 20 => :unblock(one, other)
+    21 => :revise(id, few)
+    22 => :delete(id)
+    else => :expire(3, few)
+  }
+}
+
+// A step's id or time stands for one of the latest posts.
+pub fn Timeline.add(edit self, step: Step) -> Action {
+  seq = @actions.size + 1
+  var action = step.action()
+  match edit action {
+    :post(new) => {
+      (new.id, new.at) = ("p{seq}", Moment.from_seconds(seq / 2))
+      @posts.push(Post { id: new.id, author: new.author, at: new.at, seq, text: new.text })
+    }
+    :revise(revision) => revision.id = @recent_id(revision.id)
+    :delete(deletion) => deletion.id = @recent_id(deletion.id)
+    :expire(expiry) => expiry.before = Moment.from_seconds(seq / 2 - expiry.before.seconds())
+    else => {}
+  }
+
+  @actions.push(action)
+  @model.apply(action)
+  for reader in Person.all {
+    feed = @model.feed(reader.name)
+    edit ids = @new_posts.get_or_insert(reader, [])
+    if action is :post(new) { ids.push(new.id) }
+    ids.retain(id => feed.any(post => post.id == id))
+  }
+
+  action
+}
+
+fn Timeline.recent_id(self, name: Str) -> feeds.PostId {
+  back = Int(Id.from_name(name) else panic("it's one of the few ids"))
+  @posts.get(@posts.size - 1 - back)?.id else "unknown"
+}
+
+// Checks what a reader was shown by catching up from the start, once work has settled.
+pub fn Timeline.expect_caught_up(self, reader: Person, shown: [Text]) {
+  expected = @new_posts.get(reader) else []
+  expect Set.of(shown).size == shown.size
+  expect shown.filter(id => expected.has(id)) == expected
+}
