@@ -149,6 +149,22 @@ pub fn Backlog.add_all(edit self, slots: [Slot]) {
   for slot in slots { @add(slot) }
 }
 
+// Like `add_all`, but returns the slots that weren't already listed.
+pub fn Backlog.add_new(edit self, take slots: List<Slot>) -> List<Slot> {
+  claim every slot: Slot {
+    @has(slot) == ((old self).has(slot) or (old slots).has(slot))
+  }
+
+  var added = List<Slot>()
+  for slot in take slots {
+    size_before = @size
+    @add(slot)
+    if @size > size_before { added.push(slot) }
+  }
+
+  added
+}
+
 // There's one sweep at a time, so this lists all that's left of an earlier one.
 pub fn Backlog.add_sweep(edit self, take sweep: Sweep) {
   claim every slot: Slot { @has(slot) == ((old self).has(slot) or sweep.has(slot)) }

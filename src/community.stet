@@ -89,6 +89,15 @@ pub fn Community.wanted(self, slot: Slot) -> Content? {
   (try @authors.get(name)).wanted(slot)
 }
 
+// Returns the number of the event that made the post, unless it's unknown or deleted.
+pub fn Community.seq_of(self, id: PostId) -> Int? { @authors[try @author_of.get(id)].posts[id].seq }
+
+// Returns the number of the author's earliest shared post from event `from` on.
+pub fn Community.first_shared(self, name: User, from: Int) -> Int? {
+  author = try @authors.get(name)
+  author.shared_posts.map(id => author.posts[id].seq).filter(seq => seq >= from).min()
+}
+
 // In a store that holds just what's wanted, a reader sees just the posts that they're due.
 pub proof fn shows_what_is_due(community: Community, store: Contents, reader: User) {
   require every slot: Slot { store.slots.get(slot) == community.wanted(slot) }

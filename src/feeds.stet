@@ -69,10 +69,19 @@ pub const chunk_text_size = 1 << 20
 // taken. Both are 0 in a chunk that the first version wrote.
 pub data Stamp { number: Int = 0, consumed: Int = 0 }
 
-// Writes that go to one shard together.
-pub data Chunk { writes: List<Write>, stamp: Stamp = Stamp {} }
+// Says that if the shard's latest chunk has this stamp, it lacks no new post from before event
+// `seq`.
+pub data Horizon { shard: Shard, stamp: Stamp, seq: Int }
+
+// Writes that go to one shard together. Earlier versions wrote no horizons.
+pub data Chunk { writes: List<Write>, stamp: Stamp = Stamp {}, horizons: List<Horizon> = [] }
 
 pub Chunk is Bytes { is_saved = true }
+
+// What a shard's latest chunk says, apart from its writes.
+pub data Tip { stamp: Stamp = Stamp {}, horizons: List<Horizon> = [] }
+
+pub fn Chunk.tip(self) -> Tip { Tip { stamp: @stamp, horizons: @horizons } }
 
 // What some or all of the feed store holds.
 pub data Contents { slots: Map<Slot, Content> = Map() }

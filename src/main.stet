@@ -9,7 +9,7 @@ import semaphore
 import sockets
 import system
 import ./community { Policy }
-import ./feeds { Post, User }
+import ./feeds { User }
 import ./journal
 import ./logs
 import ./pages { Cursor, Page }
@@ -114,12 +114,12 @@ fn no_store(folder: Path) -> error.Error {
 }
 
 // A reader only needs their own shards, so the other parts are looked at only to explain a failure.
-fn read_feed(folder: Path, reader: User) -> List<Post> {
+fn read_feed(folder: Path, reader: User) -> store.View {
   store.read_feed(folder, reader) catch e {
     if e.cause is not :missing { fail e }
     match parts.check(folder) catch _ { fail e } {
       :absent => fail no_store(folder)
-      :being_created => []
+      :being_created => store.View {}
       :whole => store.read_feed(folder, reader)  // The first run may have just created it.
     }
   }
@@ -131,12 +131,13 @@ fn read_planner(folder: Path) -> Planner {
 }
 
 fn print_feed(options: Feed) -> u8 {
-  posts = read_feed(options.store.path(), options.reader) catch e {
+  view = read_feed(options.store.path(), options.reader) catch e {
     return report(:store, e.operator_message())
   }
 
   page = Page { limit: options.limit, before: options.before, after: options.after }
   is_paged = page != Page {}
+  posts = pages.released(view.posts, if is_paged { view.horizon } else { none })
   io.with_stdout(
     add => for post in page.select(posts) {
       add(json.encode(PrintedPost {

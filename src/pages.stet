@@ -46,6 +46,16 @@ pub spec fn Page.spans(self, post: Post) -> Bool {
     and if @after is some(cursor) { is_above(post, cursor) }
 }
 
+// Returns the part of the feed that pages may show. It leaves out the posts at the top that came
+// after the horizon, since an earlier one may still land below them.
+pub fn released(feed: [Post], horizon: Int?) -> [Post] {
+  proved require is_newest_first(feed)
+  claim is_newest_first(result)
+
+  limit = horizon else return feed
+  feed[(feed.find_where(post => post.seq <= limit) else feed.size)..]
+}
+
 // Returns the part of the feed that's on this page.
 pub fn Page.select(self, feed: [Post]) -> [Post] {
   proved require is_newest_first(feed)

@@ -43,3 +43,10 @@ test "a malformed cursor is refused" {
   ending = each("", "0", "-9", "+9", "9.0", "9 ", "nine", "9/9", "9223372036854775808")
   expect Cursor.read("{at}/{ending}") is none
 }
+
+test "only the top of a feed is held back, so a post with an earlier date leaves no gap" {
+  feed = [post(40, 9), post(30, 7), post(20, 5), post(10, 8), post(0, 1)]
+  expect released(feed, none) == feed and released(feed, 9) == feed
+  expect released(feed, 8) == feed[1..] and released(feed, 6) == feed[2..]
+  expect released(feed, 0).is_empty() and released([], 3).is_empty()
+}

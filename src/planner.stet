@@ -22,7 +22,8 @@ pub fn Planner.new() -> Planner {
   Planner { community: Community.new(), backlog: Backlog.new() }
 }
 
-pub fn Planner.consume(edit self, event: Event, policy: Policy) {
+// Returns the slots that this adds to the backlog, apart from those of an expiry's sweep.
+pub fn Planner.consume(edit self, event: Event, policy: Policy) -> ignorable List<Slot> {
   require event.seq - 1 == @community.consumed
   claim identical(@community, applied(old @community, event, policy))
   claim every slot: Slot {
@@ -43,8 +44,9 @@ pub fn Planner.consume(edit self, event: Event, policy: Policy) {
 
   if event.action.actor() is some(user) { @backlog.note_activity(user, event.seq) }
   stale = @community.apply(event, policy)
-  @backlog.add_all(stale.slots)
+  added = @backlog.add_new(take stale.slots)
   @backlog.add_sweep(take stale.sweep)
+  added
 }
 
 // A claim can't call a method that edits, so it calls this.

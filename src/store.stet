@@ -5,8 +5,9 @@ import semaphore
 import tasks
 import server/wal
 import ./feeds {
-  Chunk, Contents, Feed, Post, Shard, Stamp, User, Write, chunk_text_size, shared_shard,
+  Chunk, Contents, Feed, Horizon, Post, Shard, Tip, User, Write, chunk_text_size, shared_shard,
 }
+import ./horizons
 import ./logs
 
 const writes_per_checkpoint_record = 1000
@@ -18,9 +19,9 @@ pub fn log_name(shard: Shard) -> Text {
   if shard == shared_shard { "shared" } else { "feeds-{shard.zero_pad(2)}" }
 }
 
-// Provide `Wal` with `log`, to call `append` and `maintain`. `stamp` is that of the latest chunk
-// that the shard had when it was opened.
-pub data OpenShard { log: wal.Writer, stamp: Stamp }
+// Provide `Wal` with `log`, to call `append` and `maintain`. `tip` is from the latest chunk that
+// the shard had when it was opened.
+pub data OpenShard { log: wal.Writer, tip: Tip }
 
 pub fn open(folder: Path, shard: Shard) -> OpenShard {
   // Decoding every record would slow the start of each run.
@@ -32,7 +33,7 @@ pub fn open(folder: Path, shard: Shard) -> OpenShard {
   })
 
   chunk = bytes.try_decode<Chunk>(latest) else fail logs.damaged(log_name(shard))
-  OpenShard { log, stamp: chunk.stamp }
+  OpenShard { log, tip: chunk.tip() }
 }
 
 // Syncs and compacts the shard's log, until the task is canceled.
@@ -69,7 +70,8 @@ fn compact(folder: Path, shard: Shard, checkpoint: wal.Checkpoint) -> Bool {
     return false
   }
 
-  var chunk = Chunk { writes: [], stamp: loaded.stamp }, text_size = 0
+  var chunk = Chunk { writes: [], stamp: loaded.tip.stamp, horizons: loaded.tip.horizons }
+  var text_size = 0
   for slot, content in loaded.contents.slots {
     write = Write { slot, content }
     text_size += write.text_size()
@@ -86,35 +88,66 @@ fn compact(folder: Path, shard: Shard, checkpoint: wal.Checkpoint) -> Bool {
   true
 }
 
-// Returns what the reader sees. This may be called while a worker is writing.
-pub fn read_feed(folder: Path, reader: User) -> List<Post> {
+// What a reader sees, and the nearer horizon of the shards that it came from. `is_overtaken` is
+// true if a compaction between their reads may have dropped the home shard's, which would hold back
+// posts that an earlier page has shown.
+pub data View { posts: List<Post> = [], horizon: Int? = none, is_overtaken: Bool = false }
+
+// This may be called while a worker is writing.
+pub fn read_feed(folder: Path, reader: User) -> View {
+  view = read_shards(folder, reader)
+  if view.is_overtaken { read_shards(folder, reader) } else { view }
+}
+
+fn read_shards(folder: Path, reader: User) -> View {
   home = Feed.home(reader)
-  var contents = load(folder, home.shard(), feed => feed == home).contents
-  lists = Set.of(contents.slots.filter_map((slot, _) => {
+  own = load(folder, home.shard(), feed => feed == home)
+  View.of(reader, own, lists => load(folder, shared_shard, feed => lists.has(feed)))
+}
+
+// `load_lists` is only called if the reader's own feed links to some.
+pub fn View.of(
+  reader: User,
+  take own: Loaded,
+  load_lists: fn(Set<Feed>) -> Loaded fails error.Error,
+) -> View {
+  shard = Feed.home(reader).shard()
+  lists = Set.of(own.contents.slots.filter_map((slot, _) => {
     if slot.item is :link(author) { Feed.shared_list(author) } else { none }
   }))
 
-  if not lists.is_empty() {
-    shared = load(folder, shared_shard, feed => lists.has(feed)).contents
-    for slot, content in shared.slots { contents.slots[slot] = content }
+  if lists.is_empty() {
+    return View { posts: own.contents.view(reader), horizon: horizons.of(shard, own.tip, []) }
   }
 
-  contents.view(reader)
+  shared = load_lists(lists)
+  for slot, content in shared.contents.slots { own.contents.slots[slot] = content }
+  of_home = horizons.of(shard, own.tip, shared.heard)
+  of_lists = horizons.of(shared_shard, shared.tip, own.heard)
+  earliest = shared.heard.first_where(horizon => horizon.shard == shard)
+  View {
+    posts: own.contents.view(reader),
+    horizon: [of_home, of_lists].filter_map(horizon => horizon).min(),
+    is_overtaken: earliest is some(heard) and heard.stamp.number > own.tip.stamp.number,
+  }
 }
 
-// What was read from a shard, and the stamp of its latest chunk.
-pub data Loaded { contents: Contents = Contents {}, stamp: Stamp = Stamp {} }
+// What was read from a shard. `heard` has the horizons from all of its chunks.
+pub data Loaded { contents: Contents = Contents {}, tip: Tip = Tip {}, heard: List<Horizon> = [] }
+
+pub fn Loaded.add(edit self, take chunk: Chunk, is_needed: fn(Feed) -> Bool) {
+  @tip = chunk.tip()
+  @heard.extend(chunk.horizons)
+  for write in take chunk.writes {
+    if is_needed(write.slot.feed) { @contents.apply(write) }
+  }
+}
 
 pub fn load_whole(folder: Path, shard: Shard) -> Loaded { load(folder, shard, _ => true) }
 
 fn load(folder: Path, shard: Shard, is_needed: fn(Feed) -> Bool) -> Loaded {
   logs.read(folder, log_name(shard), Loaded {}, (edit loaded, record) => {
-    chunk = bytes.try_decode<Chunk>(record) else return false
-    loaded.stamp = chunk.stamp
-    for write in take chunk.writes {
-      if is_needed(write.slot.feed) { loaded.contents.apply(write) }
-    }
-
+    loaded.add(bytes.try_decode<Chunk>(record) else return false, is_needed)
     true
   })
 }

@@ -29,7 +29,9 @@ fn store_all(writes: [Write]) {
   })
 }
 
-fn ids(reader: User) -> Text { read_feed(folder, reader).map(post => post.id).join(" ") }
+fn ids(reader: User) -> Text {
+  read_feed(folder, reader).posts.map(post => post.id).join(" ")
+}
 
 test "a feed has its own copies and the shared posts in its window, in order of time" {
   cy = Feed.home("cy")
@@ -61,7 +63,7 @@ test "compacting a shard as it's written keeps every post, and erases deleted te
     _ = tasks.sleep(1s)
   })
 
-  expect read_feed(folder, "bob").size == 3000
+  expect read_feed(folder, "bob").posts.size == 3000
   expect not Fs.files.any((_, contents) => contents.contains("a secret"))
 }
 

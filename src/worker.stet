@@ -8,7 +8,8 @@ import server/wal
 import ./backlog
 import ./community { Policy }
 import ./events { Event }
-import ./feeds { Chunk, Shard, Slot, Stamp, shard_count }
+import ./feeds { Chunk, Shard, Slot, Stamp, Tip, shard_count }
+import ./horizons { Horizons }
 import ./journal { Journal, OpenJournal }
 import ./logs
 import ./parts
@@ -32,7 +33,12 @@ const lines_per_turn = 256
 
 const changed = tasks.Notify.new()
 
-type State { planner: Planner, is_stopping: Bool = false, is_hurried: Bool = false }
+type State {
+  planner: Planner,
+  horizons: Horizons,
+  is_stopping: Bool = false,
+  is_hurried: Bool = false,
+}
 
 shared port Work = State {
   consumed,
@@ -49,6 +55,11 @@ shared port Work = State {
 }
 
 type WriterTask = write(Chunk) | stop
+
+fn State.new(take planner: Planner, tips: [Tip]) -> State {
+  horizons = Horizons.resume(planner, tips)
+  State { planner, horizons }
+}
 
 fn State.consumed(self) -> Int { @planner.community.consumed }
 
@@ -80,7 +91,8 @@ fn State.consume(edit self, event: Event, policy: Policy) {
   claim @planner.community.consumed == event.seq
   claim identical(@planner.community, planner.applied((old @planner).community, event, policy))
 
-  @planner.consume(event, policy)
+  added = @planner.consume(event, policy)
+  @horizons.note(event, added, @planner)
   changed.wake_all()
 }
 
@@ -97,7 +109,7 @@ fn State.hurry(edit self) {
 fn State.should_hurry(self) -> Bool { @is_hurried }
 
 // Returns none if the shard's writer has to wait. `number` is the one to give its next chunk.
-fn State.next_task(self, shard: Shard, chunk_size: Int, number: Int) -> WriterTask? {
+fn State.next_task(edit self, shard: Shard, chunk_size: Int, number: Int) -> WriterTask? {
   claim (result is some(:stop)) == @is_stopping
   claim if result is some(:write(chunk)) { chunk.writes == @planner.next_chunk(shard, chunk_size) }
   claim if result is some(:write(chunk)) { chunk.stamp == Stamp { number, consumed: @consumed() } }
@@ -110,19 +122,30 @@ fn State.next_task(self, shard: Shard, chunk_size: Int, number: Int) -> WriterTa
   if @is_stopping { return :stop }
   writes = @planner.next_chunk(shard, chunk_size)
   if writes.is_empty() { return none }
-  :write(Chunk { writes, stamp: Stamp { number, consumed: @consumed() } })
+  stamp = Stamp { number, consumed: @consumed() }
+  horizons = @horizons.begin_chunk(shard, stamp, writes, @planner.community)
+  :write(Chunk { writes, stamp, horizons })
 }
 
 // Returns the slots that the chunk has settled.
 fn State.confirm(edit self, shard: Shard, chunk: Chunk) -> List<Slot> {
   claim @planner.chunks_stored(shard) == chunk.stamp.number
-  claim result == (old @planner).settled_by(chunk.writes)
+  claim every slot: Slot {
+    result.has(slot)
+      == ((old @planner).settled_by(chunk.writes).has(slot)
+        and not (old @horizons).awaits_link(slot))
+  }
+
   claim every slot: Slot {
     @planner.backlog.has(slot) == ((old @planner).backlog.has(slot) and not result.has(slot))
   }
 
-  settled = @planner.settled_by(chunk.writes)
+  // A link that a follow overtook is written again even if it's right. A horizon may have been held
+  // for it meanwhile, and only another chunk would release that.
+  var settled = @planner.settled_by(chunk.writes)
+  settled.retain(slot => not @horizons.awaits_link(slot))
   @planner.confirm(settled)
+  @horizons.end_chunk(shard, chunk.writes.filter(write => @planner.backlog.has(write.slot)))
   @planner.note_stored(shard, chunk.stamp.number)
   changed.wake_all()
   settled
@@ -144,7 +167,7 @@ pub fn run(settings: Settings) -> Summary {
   was_whole = replayed.was_whole
   with wal.Wal = edit log,
       Journal = OpenJournal {},
-      Work = State { planner: take replayed.planner } {
+      Work = State.new(take replayed.planner, shards.map(shard => shard.tip)) {
     if not was_whole { Journal.add(:whole) }
     (_, (repeats, input_problem)) = tasks.all(
       // A cancel mustn't cut a chunk short, so it's the intake that stops the writers.
@@ -167,7 +190,7 @@ fn open_store(folder: Path) -> (wal.Writer, journal.Replayed, List<OpenShard>) {
   _ = parts.check(folder)
   (log, replayed) = journal.open(folder)
   shards = tasks.map_index(shard_count, shard => store.open(folder, shard))
-  parts.check_in_step(folder, replayed.planner, shards.map(shard => shard.stamp))
+  parts.check_in_step(folder, replayed.planner, shards.map(shard => shard.tip.stamp))
   (log, replayed, shards)
 }
 
@@ -247,7 +270,7 @@ fn run_writers(settings: Settings, edit shards: [OpenShard]) {
 }
 
 fn write_shard(settings: Settings, shard: Shard, edit opened: OpenShard) {
-  held = opened.stamp.number
+  held = opened.tip.stamp.number
   with wal.Wal = edit opened.log {
     tasks.cancel_when(
       () => {

@@ -1,5 +1,10 @@
 import bytes
+import random
 import system { FakeDisk }
+import ./feeds { Feed, Write, shared_shard }
+import ./model { Person, Step, Timeline }
+import ./pages { Cursor, Page }
+import ./store { Loaded, View }
 
 with Fs, Disk, FileInfo, FileControl = FakeDisk.new()
 
@@ -32,7 +37,7 @@ test "events wait while the backlog is full, and a drain leaves them for the nex
   second = run_with_small_backlog()
   expect second
     == Summary { consumed: 51, unfinished: 0, repeats: first.consumed, input_problem: none }
-  expect store.read_feed("store", "bob").size == 50
+  expect store.read_feed("store", "bob").posts.size == 50
 }
 
 test "a run waits for a compaction that's due or was asked for, but only until it's drained" {
@@ -48,7 +53,10 @@ test "a run waits for a compaction that's due or was asked for, but only until i
   // With no permits, a compaction goes on for as long as it's waited for.
   with wal.Wal = edit log,
       Journal = OpenJournal {},
-      Work = State { planner: Planner.new(), is_stopping: true },
+      Work = State {
+        ..State.new(Planner.new(), shards.map(shard => shard.tip)),
+        is_stopping: true,
+      },
       store.Compactions = semaphore.Semaphore.new(0) {
     started = Clock.monotonic()
     _ = tasks.within(
@@ -62,4 +70,301 @@ test "a run waits for a compaction that's due or was asked for, but only until i
       ),
     )
   }
+}
+
+// A reader who catches up. `reading` is their home shard, if they're between a page's two reads.
+data Reader {
+  reading: Loaded? = none,
+  cursor: Cursor = Cursor { at: Moment.epoch(), seq: 0 },
+  shown: List<Text> = [],
+  released: List<Text> = [],  // This has the posts that their latest page could have shown.
+  had_link: Bool = false,
+}
+
+// The worker's state and the store, with each thing that can happen to them as a step of its own.
+type Rig {
+  timeline: Timeline = Timeline.new(1),
+  state: State = State.new(Planner.new(), List.filled(shard_count, Tip {})),
+  journaled: Planner = Planner.new(),
+  logs: List<List<Chunk>> = List.filled(shard_count, []),
+  under_way: Map<Int, Chunk> = Map(),
+  readers: Map<Person, Reader> = Map.of(Person.all, person => (person, Reader {})),
+}
+
+// This also sends again the events that a crash lost.
+fn Rig.consume(edit self, steps: [Step]) {
+  for step in steps { _ = @timeline.add(step) }
+  for action in @timeline.actions[@state.consumed()..] {
+    event = Event { seq: @state.consumed() + 1, action }
+    @state.consume(event, Policy { popular_at: 3, backfill: 1 })
+  }
+}
+
+fn Rig.load(self, shard: Shard, is_needed: fn(Feed) -> Bool) -> Loaded {
+  var loaded = Loaded {}
+  for chunk in @logs[shard] { loaded.add(chunk, is_needed) }
+  loaded
+}
+
+fn Rig.tip(self, shard: Shard) -> Tip { @logs[shard].last()?.tip() else Tip {} }
+
+// Takes, stores or confirms a chunk. Returns false if the shard has nothing to do.
+fn Rig.advance(edit self, shard: Shard, size: Int) -> Bool {
+  chunk = @under_way.get(shard) else {
+    task = @state.next_task(shard, size, @tip(shard).stamp.number + 1)
+    some(:write(taken)) = task else return false
+    @under_way[shard] = taken
+    return true
+  }
+
+  if @tip(shard).stamp != chunk.stamp {
+    @journaled = @state.planner
+    @logs[shard].push(chunk)
+  } else {
+    _ = @state.confirm(shard, chunk)
+    _ = @under_way.swap_remove(shard)
+  }
+
+  true
+}
+
+fn Rig.settle(edit self) {
+  @consume([])
+  for shard in 0..shard_count {
+    while @advance(shard, 99) {}
+  }
+}
+
+fn Rig.crash(edit self) {
+  @under_way.clear()
+  @state = State.new(@journaled, List.filled_by(shard_count, shard => @tip(shard)))
+}
+
+fn Rig.restart(edit self) {
+  @journaled = @state.planner
+  @crash()
+}
+
+fn Rig.compact(edit self, shard: Shard) {
+  Loaded { contents, tip, .. } = @load(shard, _ => true)
+  writes = contents.slots.map((slot, content) => Write { slot, content })
+  @logs[shard] = [Chunk { writes, stamp: tip.stamp, horizons: tip.horizons }]
+}
+
+fn Rig.load_home(self, person: Person) -> Loaded {
+  home = Feed.home(person.name)
+  @load(home.shard(), feed => feed == home)
+}
+
+fn Rig.view(self, person: Person, own: Loaded) -> View {
+  View.of(person.name, own, lists => @load(shared_shard, feed => lists.has(feed)))
+}
+
+// Makes the first or the second of a page's reads.
+fn Rig.read(edit self, person: Person, limit: Int) {
+  var own = @readers[person].reading.take() else {
+    @readers[person].reading = @load_home(person)
+    return
+  }
+
+  if @view(person, own).is_overtaken { own = @load_home(person) }
+  view = @view(person, own)
+  released = pages.released(view.posts, view.horizon)
+  edit reader = @readers[person]
+
+  // A post isn't held back again, unless a first link makes the shared lists' horizon count.
+  has_link = own.contents.slots.any((slot, _) => slot.item is :link(_))
+  if reader.had_link or not has_link {
+    expect view.posts.all(post => released.has(post) or not reader.released.has(post.id))
+  }
+
+  (reader.released, reader.had_link) = (released.map(post => "{post.id}"), has_link)
+
+  page = Page { limit, after: reader.cursor }.select(released)
+  reader.shown.append(page.reversed().map(post => "{post.id}"))
+  if page.first() is some(first) { reader.cursor = Cursor.of(first) }
+}
+
+fn Rig.held_back(self, person: Person) -> List<Text> {
+  view = @view(person, @load_home(person))
+  count = view.posts.size - pages.released(view.posts, view.horizon).size
+  view.posts[..count].map(post => "{post.id}")
+}
+
+fn number_in(id: Str) -> Int { id[1..].to_int() else panic("it's a timeline's id") }
+
+// True if a link, or a post from before this one, has yet to be written somewhere.
+fn Rig.has_work_before(self, id: Str) -> Bool {
+  @state.planner.backlog.count_by_item().any((item, _) => match item {
+    :post(other) => number_in(other) < number_in(id)
+    :link(_) => true
+  })
+}
+
+test "catching up skips nothing and waits for nothing needless, in any order of small steps" (
+  seed: u64,
+) {
+  var rng = random.new(seed), rig = Rig {}
+  for _ in 0..300 {
+    person = Person.all[rng.below(3)]
+    shard = if rng.below(3) == 0 { shared_shard } else { Feed.home(person.name).shard() }
+    match rng.below(40) {
+      0..=5 => rig.consume([model.draw_step(edit rng)])
+      6..=27 => _ = rig.advance(shard, 1 + rng.below(4))
+      28..=36 => rig.read(person, 1 + rng.below(3))
+      37 | 38 => rig.compact(shard)
+      else => rig.crash()
+    }
+
+    expect rig.held_back(person).all(id => rig.has_work_before(id))
+  }
+
+  rig.settle()
+  for person in Person.all {
+    expect rig.held_back(person).is_empty()
+    for _ in 0..4 { rig.read(person, 999) }
+    rig.timeline.expect_caught_up(person, rig.readers[person].shown)
+  }
+}
+
+// Ann's post p7 is in her shared list, and Cy's p8 is copied. Ann and Cy share a shard.
+fn settled_rig() -> Rig {
+  var rig = Rig {}
+  rig.consume([:post(:p, :ann, 0), :post(:p, :cy, 0)])
+  rig.settle()
+  rig
+}
+
+fn Rig.write(edit self, shard: Shard, size: Int = 99) {
+  for _ in 0..3 { expect @advance(shard, size) }
+}
+
+const cys_shard = Feed.home("cy").shard()
+
+test "an edit, a deletion, an expiry or a new follow doesn't hold back a later post" {
+  var rig = settled_rig()
+  rig.consume(
+    each(
+      [Step.revise(:p, 1), :visit(:bob)],
+      [Step.delete(:p), :visit(:bob)],
+      [Step.expire(0, 0), :visit(:bob)],
+      [Step.follow(:ann, :cy), :visit(:bob)],
+    )
+  )
+
+  // The slots that those made stale are left waiting, or under way.
+  if each(false, true) { _ = rig.advance(cys_shard, 1) }
+  rig.consume([:post(:p, :ann, 0), :post(:p, :ann, 0)])
+  rig.write(shared_shard)
+  expect rig.view(:cy, rig.load_home(:cy)).posts[0].id == "p12" and rig.held_back(:cy).is_empty()
+}
+
+test "a new follow's link holds back nothing until its author shares another post" {
+  var rig = settled_rig()
+  rig.consume([:unfollow(:ann, :ann)])
+  rig.settle()
+  rig.consume([:follow(:ann, :ann), :post(:p, :bob, 0), :visit(:cy)])
+  rig.consume([:post(:p, :bob, 0)])
+  rig.write(cys_shard, 2)
+  expect rig.view(:cy, rig.load_home(:cy)).posts[0].id == "p13" and rig.held_back(:cy).is_empty()
+}
+
+test "a post is shown while it spreads, and holds back later ones until it's done or deleted" {
+  var rig = settled_rig()
+  rig.consume([:mention(:p, :bob, 0, [:ann]), :post(:p, :ann, 0), :visit(:cy)])
+  rig.write(shared_shard)
+  rig.write(cys_shard, 1)
+  expect rig.view(:cy, rig.load_home(:cy)).posts[1].id == "p9" and rig.held_back(:cy) == ["p10"]
+  expect rig.held_back(:bob).is_empty()
+
+  if each(false, true) { rig.consume([:delete(:q)]) }
+  rig.write(cys_shard, 1)
+  expect rig.held_back(:cy).is_empty()
+}
+
+test "writing a post to one feed again isn't taken for reaching another" {
+  var rig = settled_rig()
+  rig.consume([:mention(:p, :bob, 0, [:ann]), :post(:p, :ann, 0), :visit(:cy)])
+  rig.write(shared_shard)
+
+  // The edit comes while Cy's copy is under way, or after it.
+  steps = each(1, 3)
+  for _ in 0..steps { expect rig.advance(cys_shard, 1) }
+  rig.consume([:revise(:q, 1)])
+  for _ in steps..6 { expect rig.advance(cys_shard, 1) }
+  expect rig.held_back(:cy) == ["p10"]
+}
+
+test "nothing stays held back for a link that turned out not to need writing" {
+  var rig = settled_rig()
+  rig.consume([:unfollow(:ann, :ann)])
+  expect rig.advance(cys_shard, 9)
+  rig.consume([:follow(:ann, :ann), :post(:p, :ann, 0), :post(:p, :ann, 0), :unfollow(:ann, :ann)])
+  rig.settle()
+  expect rig.held_back(:cy).is_empty()
+}
+
+test "a new follower isn't shown other posts ahead of one that waits for their link" {
+  var rig = settled_rig()
+  rig.consume([:unfollow(:ann, :ann), :follow(:ann, :cy), :post(:p, :cy, 0)])
+  rig.settle()
+  rig.consume([:follow(:ann, :ann), :post(:p, :ann, 0), :post(:p, :cy, 0)])
+  if each(false, true) { rig.restart() }
+  rig.write(shared_shard)
+  expect rig.held_back(:ann) == ["p14"]
+}
+
+// Only the shared lists' chunks say that Cy's shard lacks nothing from before p9 and p10.
+fn rig_with_idle_shard() -> Rig {
+  var rig = settled_rig()
+  rig.consume([:post(:p, :ann, 0), :post(:p, :ann, 0)])
+  rig.settle()
+  rig
+}
+
+test "a restart doesn't hold back what a page has shown" {
+  var rig = rig_with_idle_shard()
+  rig.consume([:unfollow(:ann, :ann), :follow(:ann, :ann), :revise(:r, 1), :visit(:cy)])
+  rig.restart()
+  rig.write(cys_shard, 1)
+  expect rig.held_back(:cy).is_empty()
+}
+
+test "a page's shards are only read again if a compaction came between them" {
+  var rig = rig_with_idle_shard()
+  own = rig.load_home(:cy)
+  rig.consume([:post(:p, :cy, 0)])
+  rig.settle()
+  rig.consume([:post(:p, :ann, 0)])
+  rig.settle()
+  expect rig.view(:cy, own) is View { horizon: some(11), is_overtaken: false, .. }
+  rig.compact(shared_shard)
+  expect rig.view(:cy, own).is_overtaken
+}
+
+test "a post that an earlier version left spreading holds back a later one" {
+  var rig = settled_rig()
+  rig.consume([:post(:p, :ann, 0), :post(:p, :ann, 0), :post(:p, :cy, 0)])
+  rig.write(shared_shard)
+  for edit log in rig.logs {
+    for edit chunk in log { chunk.horizons = [] }
+  }
+
+  rig.crash()
+  expect rig.held_back(:cy).is_empty()
+  rig.consume([:post(:p, :ann, 0)])
+  rig.write(shared_shard)
+  expect rig.held_back(:cy) == ["p12"]
+  rig.settle()
+  expect rig.held_back(:cy).is_empty()
+}
+
+test "a horizon for a chunk that was lost isn't taken for that of the one in its place" {
+  var rig = settled_rig()
+  rig.consume([:post(:p, :bob, 0), :post(:p, :bob, 0), :post(:p, :ann, 0)])
+  expect rig.advance(cys_shard, 9)
+  rig.write(shared_shard)
+  rig.crash()
+  rig.write(cys_shard, 1)
+  expect rig.held_back(:cy).has("p11")
 }
