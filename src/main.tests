@@ -1404,3 +1404,15 @@ test "catching up shows each new post once, however the worker is written to and
     }
   })
 }
+
+test "an expiry that names an author is a bad event, and takes nobody's posts" with scenarios {
+  with_tool(() => {
+    var members: List<Text> = [follow_event("bob", "ann"), follow_event("bob", "cy")]
+    members += [post_event("anns", "ann", 1), post_event("cys", "cy", 2)]
+    members.push(`"type":"expire","before":"2028-01-01T00:00:00Z","keep":0,"author":"ann"`)
+    result = run_command("run store", input: numbered(members))
+    expect ids("bob") == "cys anns"
+    expect result.exit_code == 1
+    expect result.stderr.starts_with("fanout: settled after event 4\nfanout: line 5: \"author\": ")
+  })
+}
