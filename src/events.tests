@@ -126,3 +126,32 @@ test "an edit's mentions are skipped, whatever they are" {
   expect parse(`{"seq":1,"type":"edit","id":"a","text":"","mentions":` + mentions + "}").action
     == :revise(Revision { id: "a", text: "" })
 }
+
+table Field      | key: Str      | is_a_target: Bool {
+  author         | "author"      | true
+  escaped_author | `\u0061uthor` | true
+  reader         | "reader"      | true
+  id             | "id"          | true
+  text           | "text"        | false
+  note           | "note"        | false
+}
+
+test "an expiry is read just if it names no author, reader or post, whatever their values" (
+  extra: List<(Field, json.Sample)>,
+  is_type_first: Bool,
+) {
+  members = extra.map(((field, value)) => ",\"{field.key}\":{json.encode_deep(value.tree())}")
+  own = `,"type":"expire","before":"1970-01-01T00:00:00Z"`
+  line = `{"seq":1` + (if is_type_first { own + members.join("") } else { members.join("") + own })
+  targets = extra.filter(((field, _)) => field.is_a_target)
+  if targets.is_empty() {
+    expect read_next(line + "}", 0)?.action
+      == :expire(Expiry { before: Moment.epoch(), keep: none })
+  } else {
+    expect read_next(line + "}", 0) fails Refusal { .. }
+    reason = problem(line + "}")
+    expect targets.any(
+      ((field, _)) => reason.starts_with("\"{field.name.trim_prefix("escaped_")}\": ")
+    )
+  }
+}
