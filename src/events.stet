@@ -44,9 +44,35 @@ pub data Refusal { reason: Text }
 data Line is Json { seq: Seq, action: format.Flat<Action> }
 
 fn parse(line: [u8]) -> Event {
-  Line { seq, action } = json.decode<Line>(line) catch e { fail Refusal { reason: "{e}" } }
+  Line { seq, action } = json.decode<Line>(line) catch e {
+    if type_of(line) == "expire" { check_no_target(line) }
+    fail Refusal { reason: "{e}" }
+  }
+
+  if action.value is :expire(_) { check_no_target(line) }
   if line.contains(`\u`) { check_names(line, action.value) }
   Event { seq, action: action.value }
+}
+
+data Typed { name: Text }
+
+Typed is Json { name as "type" }
+
+fn type_of(line: [u8]) -> Text? { json.try_decode<Typed>(line.utf8_lossy())?.name }
+
+// A RawJson is only none if it's missing, so a null counts too.
+data Targets is Json { author: json.RawJson?, reader: json.RawJson?, id: json.RawJson? }
+
+// Skipping one of these fields would expire more than its sender meant to, and for good.
+fn check_no_target(line: [u8]) {
+  given = json.decode<Targets>(line) catch e { fail Refusal { reason: "{e}" } }
+  for (field, value) in [("author", given.author), ("reader", given.reader), ("id", given.id)] {
+    if value is not none {
+      fail Refusal {
+        reason: "\"{field}\": isn't allowed, since an expire acts on everyone's posts",
+      }
+    }
+  }
 }
 
 data PostNames is Json { id: PostId, author: User, mentions: List<User> = [] }

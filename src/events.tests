@@ -149,9 +149,12 @@ test "an expiry is read just if it names no author, reader or post, whatever the
       == :expire(Expiry { before: Moment.epoch(), keep: none })
   } else {
     expect read_next(line + "}", 0) fails Refusal { .. }
-    reason = problem(line + "}")
-    expect targets.any(
-      ((field, _)) => reason.starts_with("\"{field.name.trim_prefix("escaped_")}\": ")
-    )
+
+    // A key that appears twice is named as it was spelled.
+    named = problem(line + "}").cut(':').0.replace(`\x5cu0061`, "a")
+    expect targets.any(((field, _)) => named == "\"{field.name.trim_prefix("escaped_")}\"")
   }
 }
+
+expect problem(`{"seq":1,"type":"expire","id":"p"}`)
+  == `"id": isn't allowed, since an expire acts on everyone's posts`

@@ -1416,3 +1416,14 @@ test "an expiry that names an author is a bad event, and takes nobody's posts" w
     expect result.stderr.starts_with("fanout: settled after event 4\nfanout: line 5: \"author\": ")
   })
 }
+
+test "an expiry that has been consumed stands, even if it's sent again with an author"
+    with scenarios {
+  with_tool(() => {
+    input = lines(first_post + [:expire(2, 0)])
+    expect run_command("run store", input: input).exit_code == 0
+    again = input.replace(`"keep":0`, `"keep":0,"author":"cy"`)
+    expect again != input and run_command("run store", input: again).exit_code == 0
+    expect ids("bob") == ""
+  })
+}
