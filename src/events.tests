@@ -158,3 +158,5 @@ test "an expiry is read just if it names no author, reader or post, whatever the
 
 expect problem(`{"seq":1,"type":"expire","id":"p"}`)
   == `"id": isn't allowed, since an expire acts on everyone's posts`
+
+expect problem(post_with("null")) == `"mentions": must be a list of names`

@@ -1427,3 +1427,25 @@ test "an expiry that has been consumed stands, even if it's sent again with an a
     expect ids("bob") == ""
   })
 }
+
+// Flips a bit of the byte at this place in the part's first file.
+fn flip_bit(part: Str, at: Int) {
+  path = "store/{part}/{part}.0"
+  var contents = scenarios.read_file_bytes(path) else panic("the part has no such file")
+  contents[at] ^= 4
+  scenarios.write_file(path, contents)
+}
+
+test "run names a damaged shard, and not the journal" with scenarios {
+  with_tool(() => {
+    for count in [2, 3] {
+      steps = first_post + [:post(:q, :ann, 2)]
+      expect run_command("run store", input: lines(steps[..count])).exit_code == 0
+    }
+
+    flip_bit("feeds-01", 40)
+    for command in ["feed store bob", "run store"] {
+      expect run_command(command) == refusal("feeds-01: this part of the store is damaged")
+    }
+  })
+}
