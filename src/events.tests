@@ -160,3 +160,30 @@ expect problem(`{"seq":1,"type":"expire","id":"p"}`)
   == `"id": isn't allowed, since an expire acts on everyone's posts`
 
 expect problem(post_with("null")) == `"mentions": must be a list of names`
+
+const a_time = "must be a date and time, such as 2026-01-02T03:04:05Z"
+
+// Each field has a good value, and what a sender should be told of a value of another kind.
+table Checked | event: Str | good: Str                | advice: Str {
+  id          | "post"     | `"p"`                    | "must be a string"
+  author      | "post"     | `"ann"`                  | "must be a string"
+  at          | "post"     | `"2027-01-01T00:00:00Z"` | a_time
+  text        | "post"     | `""`                     | "must be a string"
+  mentions    | "post"     | "[]"                     | "must be a list of names"
+  before      | "expire"   | `"2027-01-01T00:00:00Z"` | a_time
+  keep        | "expire"   | "0"                      | "must be a whole number"
+  reader      | "visit"    | `"bob"`                  | "must be a string"
+}
+
+test "a value of the wrong kind is refused with what to send in its place" {
+  (wrong, value) = (each(Checked.all), each("null", "true", "7.5", `"cy"`, "[]", `{"cy":1}`))
+  if value[0] == wrong.good[0] and wrong.advice != a_time { return }
+
+  members = Checked.all.filter(field => field.event == wrong.event).map(field => {
+    ",\"{field.name}\":{if field == wrong { value } else { field.good }}"
+  })
+
+  advice = if value == "null" and wrong is not :mentions { "is null" } else { wrong.advice }
+  expect problem("\{\"seq\":1,\"type\":\"{wrong.event}\"{members.join("")}}")
+    == "\"{wrong.name}\": {advice}"
+}

@@ -1449,3 +1449,49 @@ test "run names a damaged shard, and not the journal" with scenarios {
     }
   })
 }
+
+type Harm = flipped(at: Int) | cut_in_half | overwritten | made_a_folder
+
+fn harm(part: Str, how: Harm) {
+  path = "store/{part}/{part}.0"
+  contents = scenarios.read_file_bytes(path) else panic("the part has no such file")
+  match how {
+    :flipped(at) => flip_bit(part, at)
+    :cut_in_half => scenarios.write_file(path, contents[..contents.trim_end().size / 2])
+    :overwritten => scenarios.write_file(path, "damaged\n")
+    :made_a_folder => {
+      scenarios.remove_file(path)
+      scenarios.write_file("{path}/inside", "")
+      scenarios.write_file("store/{part}/{part}.1", contents)
+    }
+  }
+}
+
+test "whichever part is harmed, and however, a refusal names that part and no other"
+    with scenarios {
+  part = each("journal", "shared", "feeds-01")
+  how = each(
+    Harm.flipped(2),
+    :flipped(20),
+    :flipped(40),
+    :cut_in_half,
+    :overwritten,
+    :made_a_folder,
+  )
+  with_tool(() => {
+    steps = first_post + [:post(:q, :ann, 2), :mention(:r, :ann, 3, [:bob])]
+    for count in 2..=4 {
+      expect run_command("run store --popular 1", input: lines(steps[..count])).exit_code == 0
+    }
+
+    harm(part, how)
+    read = run_command(if part == "journal" { "status store" } else { "feed store bob" })
+    ran = run_command("run store")
+    expect ran.exit_code == 3
+    if read == refusal("{part}: this part of the store is damaged") { expect ran == read }
+    for result in [read, ran].filter(result => result.exit_code != 0) {
+      named = List.filled_by(18, n => part_name(n)).filter(name => result.stderr.contains(name))
+      expect named == [part] and not result.stderr.contains("stet")
+    }
+  })
+}
