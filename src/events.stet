@@ -46,12 +46,24 @@ data Line is Json { seq: Seq, action: format.Flat<Action> }
 fn parse(line: [u8]) -> Event {
   Line { seq, action } = json.decode<Line>(line) catch e {
     if type_of(line) == "expire" { check_no_target(line) }
-    fail Refusal { reason: "{e}" }
+    fail Refusal { reason: explain(e) }
   }
 
   if action.value is :expire(_) { check_no_target(line) }
   if line.contains(`\u`) { check_names(line, action.value) }
   Event { seq, action: action.value }
+}
+
+// The library's advice on these values is for whoever declares the types, and not for a sender.
+fn explain(problem: json.Error) -> Text {
+  reason = "{problem.reason}"
+  if problem.path == "mentions" and (reason.starts_with("is null") or reason == "must be a list") {
+    `"mentions": must be a list of names`
+  } else if reason.starts_with("must be a date and time") {
+    "\"{problem.path}\": must be a date and time, such as 2026-01-02T03:04:05Z"
+  } else {
+    "{problem}"
+  }
 }
 
 data Typed { name: Text }

@@ -5,6 +5,7 @@ import io
 import system
 import tasks
 import server/wal
+import ./journal
 
 pub fn has_folder(root: Path, name: Str) -> Bool { size_of("{root}/{name}") is not none }
 
@@ -28,6 +29,20 @@ pub fn damaged(name: Str) -> error.Error {
   error.with_subject(error.failed("this part of the store is damaged", :damaged, :app), name)
 }
 
+// Rewords one of the library's failures, which call every log "the journal".
+fn blame(name: Str, failure: error.Error) -> error.Error {
+  match failure.cause {
+    :missing => missing(name)
+    :damaged => damaged(name)
+    :busy if name == journal.log_name => failure  // Another worker is running.
+    else => {
+      detail =
+        failure.operator_message().trim_prefix("{name}: ").replace("the journal", "this part")
+      error.other("{system.unquoted_line("{name}: {detail}")}")
+    }
+  }
+}
+
 // This creates the log if it's missing, so first make sure that it hasn't been lost.
 pub fn open(root: Path, name: Str, replay: fn([u8]) -> Bool) -> wal.Writer {
   folder: Path = "{root}/{name}"
@@ -38,8 +53,13 @@ pub fn open(root: Path, name: Str, replay: fn([u8]) -> Bool) -> wal.Writer {
   }
 
   // A writer warns if it had to create its log, which is no news here.
-  if not exists(root, name) { _ = wal.open(folder, name, _ => true) }
-  wal.open(folder, name, replay)
+  is_new = not exists(root, name)
+  {
+    if is_new { _ = wal.open(folder, name, _ => true) }
+    wal.open(folder, name, replay)
+  } catch e {
+    fail blame(name, e)
+  }
 }
 
 // Syncs and compacts the log that `Wal` provides, until the task is canceled.
@@ -69,13 +89,7 @@ pub fn read<T: Copy>(root: Path, name: Str, empty: T, replay: fn(edit T, [u8]) -
     wal.read("{root}/{name}", name, record => replay(edit state, record)) catch e {
       // The worker compacted the log during the read.
       if e.cause is :busy and tasks.sleep(10ms) is :woke { continue }
-
-      // The library's own messages call every log "the journal".
-      fail match e.cause {
-        :missing => missing(name)
-        :damaged => damaged(name)
-        else => error.other("can't read {system.unquoted_line(name)}: {e.detail()}")
-      }
+      fail blame(name, e)
     }
 
     return state

@@ -1450,14 +1450,14 @@ test "run names a damaged shard, and not the journal" with scenarios {
   })
 }
 
-type Harm = flipped(at: Int) | cut_in_half | overwritten | made_a_folder
+type Harm = flipped(at: Int) | cut_short | overwritten | made_a_folder
 
 fn harm(part: Str, how: Harm) {
   path = "store/{part}/{part}.0"
   contents = scenarios.read_file_bytes(path) else panic("the part has no such file")
   match how {
     :flipped(at) => flip_bit(part, at)
-    :cut_in_half => scenarios.write_file(path, contents[..contents.trim_end().size / 2])
+    :cut_short => scenarios.write_file(path, contents[..50])
     :overwritten => scenarios.write_file(path, "damaged\n")
     :made_a_folder => {
       scenarios.remove_file(path)
@@ -1470,14 +1470,7 @@ fn harm(part: Str, how: Harm) {
 test "whichever part is harmed, and however, a refusal names that part and no other"
     with scenarios {
   part = each("journal", "shared", "feeds-01")
-  how = each(
-    Harm.flipped(2),
-    :flipped(20),
-    :flipped(40),
-    :cut_in_half,
-    :overwritten,
-    :made_a_folder,
-  )
+  how = each(Harm.flipped(2), :flipped(20), :flipped(40), :cut_short, :overwritten, :made_a_folder)
   with_tool(() => {
     steps = first_post + [:post(:q, :ann, 2), :mention(:r, :ann, 3, [:bob])]
     for count in 2..=4 {
