@@ -63,4 +63,24 @@ def an_expiry_that_removes_no_copies_is_quick():
         assert worker.wait(timeout=20) == -signal.SIGTERM
 
 
+def mentions_of_support(count):
+    """`support` goes last in its shard, so it has writes waiting when the input ends."""
+    events = [follow(reader) for reader in ["r8", "r29", "r36"]]
+    for name, at, size in [("early", NEW, 1000), ("old", OLD, count), ("late", NEW, count)]:
+        events += [post(f"{name}{n}", at, mentions=["support"]) for n in range(size)]
+    return events
+
+
+def an_expiry_of_many_mentions_costs_no_more_than_twice_what_deletions_do():
+    events = mentions_of_support(100_000)
+    save_events(events + [{"type": "delete", "id": f"old{n}"} for n in range(100_000)])
+    limit = 2 * seconds("run", "deleting", "events")
+
+    save_events(events + [EXPIRY])
+    print(f"many mentions: {seconds('run', 'expiring', 'events', limit=limit):.1f} s")
+    seconds("status", "expiring", limit=limit)
+    assert feed_size("expiring", "support") == 101_000
+
+
+an_expiry_of_many_mentions_costs_no_more_than_twice_what_deletions_do()
 an_expiry_that_removes_no_copies_is_quick()
