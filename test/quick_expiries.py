@@ -2,6 +2,7 @@
 """Runs the built program on expiries that have little to do in a large store, and times them."""
 import json
 import os
+import random
 import resource
 import shutil
 import signal
@@ -82,5 +83,52 @@ def an_expiry_of_many_mentions_costs_no_more_than_twice_what_deletions_do():
     assert feed_size("expiring", "support") == 101_000
 
 
+MANY = 40_000
+
+
+def archive(rng):
+    """Many old posts, of which each later follower has a few or none."""
+    dates = [f"2026-01-01T00:00:00.{n:06}Z" for n in range(MANY)]
+    rng.choice([rng.shuffle, list.sort, list.reverse])(dates)
+    events = [post(f"a{n}", at, "archivist") for n, at in enumerate(dates)]
+    events += [post(f"kept{n}", NEW, "archivist") for n in range(rng.randrange(3))]
+    events += [follow(f"f{n}", "archivist") for n in range(MANY // 5)]
+    backdated = range(rng.randrange(2))
+    return events + [post(f"b{n}", "2025-01-01T00:00:00Z", "archivist") for n in backdated]
+
+
+def busy_feed(rng):
+    """`support` has many old posts that came one by one, and many other writes waiting."""
+    if rng.random() < 0.5:
+        old = [post(f"m{n}", OLD, "caller", mentions=["support"]) for n in range(MANY)]
+    else:
+        old = [post(f"m{n}", OLD, f"c{n}") for n in range(MANY)]
+        old += [follow("support", f"c{n}") for n in range(MANY)]
+
+    # The other writes bring new posts, or take away old ones that another reader has too.
+    is_leaving = rng.random() < 0.5
+    others = [post(f"o{n}", OLD if is_leaving else NEW, "other") for n in range(MANY)]
+    events = [follow("support", "other"), follow("r8", "other")] + others[:1000] + old
+    events += others[1000:]
+    if is_leaving:
+        events.append({**follow("support", "other"), "type": "unfollow"})
+    return events
+
+
+def no_expiry_costs_much_more_than_writing_what_it_takes(seed):
+    """So nothing that it does grows with the product of posts, readers, authors or writes."""
+    rng = random.Random(seed)
+    events = [archive, busy_feed][seed % 2](rng)
+    options = ["events", "--backfill", str(rng.randrange(1, 3)), "--chunk", "100"]
+    save_events(events)
+    limit = 3 * seconds("run", f"plain-{seed}", *options) + 1
+
+    save_events(events + [EXPIRY])
+    seconds("run", f"drawn-{seed}", *options, limit=limit)
+    seconds("status", f"drawn-{seed}", limit=limit)
+
+
+for seed in range(8):
+    no_expiry_costs_much_more_than_writing_what_it_takes(seed)
 an_expiry_of_many_mentions_costs_no_more_than_twice_what_deletions_do()
 an_expiry_that_removes_no_copies_is_quick()
