@@ -73,3 +73,25 @@ test "a journal with a record that can't be read is damaged" {
   var replayed = Replayed {}
   expect not replay(edit replayed, "not a record")
 }
+
+// An earlier version saved this during an expiry. Cy is to lose r, which was backdated and came
+// after his follow, and Bob is to lose s and t, which mention him.
+const sweeping_snapshot: List<Text> = [
+  "wS6hg7l/T52pyISDLAxLic270GBkQ2FubojfMMY1mGjyk6m9RspP0HXjQ2FubmBgYGJCY3mCp2afogLgYAQAQmN5",
+  "iN8wxjWYaPKTqb1Gyk/QdeNCY3lgYGBgYAYAB2VBckFxQXBBc0F0YINnY7jG2PSC6bkP3WTBRhBCY3mhAq8W+MWC",
+  "p2afogLgAMFGEENib2KiAq8W+MWCp2afogViGkBCDwUCgqdmn6IGYhpAQg8GA2RmQXBiGoCEHgFBcWIaQEIPAkFy",
+  "YgAEZEF0YhpAQg8GQXNiGkBCDwViQXNiGkBCDwViQXRiGkBCDwZkQ2FubgRCY3kGogLerBDNwaBzQXLBRhBCY3nB",
+  "oHNBc8FGEENib2I=",
+]
+
+test "a snapshot from an existing store has what's left of its expiry" {
+  var loaded = Replayed {}
+  record = codec.from_base64(sweeping_snapshot.join("")) else panic("it isn't base64")
+  expect replay(edit loaded, record)
+  expect loaded.planner.backlog.count() == 3
+  for (reader, id) in [("cy", "r"), ("bob", "s"), ("bob", "t")] {
+    expect loaded.planner.backlog.has(Slot { feed: :home(reader), item: :post(id) })
+  }
+
+  expect bytes.encode(Record.snapshot(loaded.planner)) == record
+}
