@@ -12,7 +12,7 @@
 import sorted
 import ./events { Count }
 import ./feeds { Content, Feed, Item, Position, Post, PostId, Slot, User, Window }
-import ./sweeps { Batch, Stale, Sweep }
+import ./sweeps { Stale, Sweep }
 
 pub type Author {
   pub readonly name: User,
@@ -323,12 +323,11 @@ pub fn Author.note_slots(self, ids: [PostId], edit stale: Stale) {
     if is_held or (old stale).has(slot) { stale.has(slot) }
   }
 
-  // The newest go first, since more windows cover those.
-  var copied: Batch = Map()
-  for at, id in reverse ids {
+  var copied = Map<PostId, Position>()
+  for at, id in ids {
     invariant identical(stale.sweep, (old stale).sweep)
     invariant every slot in (old stale).slots { stale.slots.has(slot) }
-    invariant every done in at..ids.size {
+    invariant every done in 0..at {
       if @shared_posts.has(ids[done]) {
         stale.slots.has(shared_slot(@name, ids[done]))
       } else {
@@ -392,7 +391,7 @@ fn Author.note_mentions(self, id: PostId, edit sweep: Sweep) {
     }
   }
 
-  var batch: Batch = Map()
+  var batch = Map<PostId, Position>()
   batch[id] = post.position()
   sweep.add(batch, windows)
 }

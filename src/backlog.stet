@@ -84,7 +84,7 @@ pub fn Backlog.listed_slots(self) -> List<Slot> {
   slots
 }
 
-pub fn Backlog.has(self, slot: Slot) -> Bool { @is_listed(slot) or @sweep.has(slot) }
+pub fn Backlog.has(self, slot: Slot) -> Bool { @is_listed(slot) or @sweep.contains(slot) }
 
 fn Backlog.is_listed(self, slot: Slot) -> Bool {
   @waiting.get(slot.feed) is some(items) and items.has(slot.item)
@@ -212,7 +212,7 @@ pub fn Backlog.remove(edit self, slot: Slot) {
   claim every other: Slot { @has(other) == ((old self).has(other) and other != slot) }
 
   // Not for just any slot, or the chunks that an expiry overtook could list thousands of feeds.
-  if @sweep.has(slot) { @list_swept(slot.feed) }
+  if @sweep.contains(slot) { @list_swept(slot.feed) }
   @unlist(slot)
 }
 

@@ -3,24 +3,72 @@
 // An expiry can make far too many to list. A Sweep keeps them as the posts that expired and the
 // follows that brought those in, and lists the slots of one feed at a time.
 import bytes { Bytes }
+import ./batches { Batch }
 import ./feeds { Feed, Item, Position, PostId, Slot, User, Window }
 
 pub data Stale { slots: List<Slot> = [], sweep: Sweep = Sweep.new() }
 
 pub spec fn Stale.has(self, slot: Slot) -> Bool { @slots.has(slot) or @sweep.has(slot) }
 
-// Some of one author's posts.
-pub type Batch = Map<PostId, Position>
-
 // A feed has a copy of each post in this batch that the window covers.
 data Share { batch: Size, window: Window }
 
-pub type Sweep { batches: List<Batch> = [], shares: Map<Feed, List<Share>> = Map() }
-  claim every _, shares in @shares {
-    every share in shares { share.batch < @batches.size }
+// A feed may have a great many shares, so `batches_of` leads to the few that could have a post.
+pub type Sweep {
+  batches: List<Batch> = [],
+  shares: Map<Feed, List<Share>> = Map(),
+  batches_of: Map<PostId, List<Int>> = Map(),
+}
+  claim every _, shares in @shares { are_in_order(shares, @batches.size) }
+  claim every at, batch in @batches {
+    every id, _ in batch.posts { @batches_of.get(id) is some(places) and places.has(at) }
   }
 
+// True if the shares are of different batches among the first `count`, in order.
+spec fn are_in_order(shares: [Share], count: Int) -> Bool {
+  every later in 0..shares.size {
+    shares[later].batch < count and every at in 0..later { shares[at].batch < shares[later].batch }
+  }
+}
+
+fn check_order(shares: [Share], count: Int) -> Bool {
+  claim result == are_in_order(shares, count)
+
+  every at in 0..shares.size {
+    shares[at].batch < count and (at == 0 or shares[at - 1].batch < shares[at].batch)
+  }
+}
+
+pub data SavedSweep { batches: List<Batch> = [], shares: Map<Feed, List<Share>> = Map() }
+
 pub Sweep is Bytes
+
+pub Sweep is StandIn {
+  fn stand_in(self) -> SavedSweep { SavedSweep { batches: @batches, shares: @shares } }
+
+  fn from_stand_in(take saved: SavedSweep) -> Sweep? {
+    SavedSweep { batches, shares } = take saved
+    if not shares.all((_, theirs) => check_order(theirs, batches.size)) { return none }
+
+    var batches_of = Map<PostId, List<Int>>()
+    for at, batch in batches { note_batch(edit batches_of, batch, at) }
+    Sweep { batches, shares, batches_of }
+  }
+}
+
+pub proof fn loads_as_saved(sweep: Sweep) {
+  claim Sweep.from_stand_in(sweep.stand_in()) is some(loaded)
+    and every slot: Slot { loaded.has(slot) == sweep.has(slot) }
+}
+
+fn note_batch(edit batches_of: Map<PostId, List<Int>>, batch: Batch, at: Int) {
+  claim every id, _ in batch.posts { batches_of.get(id) is some(places) and places.has(at) }
+  claim every id, earlier in old batches_of {
+    batches_of.get(id) is some(places) and every place in earlier { places.has(place) }
+  }
+
+  for id, _ in batch.posts { batches_of.get_or_insert(id, []).push(at) }
+}
 
 pub fn Sweep.new() -> Sweep {
   claim result.is_empty()
@@ -32,36 +80,67 @@ pub fn Sweep.is_empty(self) -> Bool { @shares.is_empty() }
 
 pub fn Sweep.feeds(self) -> List<Feed> { @shares.keys() }
 
-pub fn Sweep.has(self, slot: Slot) -> Bool {
+pub spec fn Sweep.has(self, slot: Slot) -> Bool {
   @shares.get(slot.feed) is some(shares) and shares.any(share => covers(@batches, share, slot.item))
 }
 
 fn covers(batches: [Batch], share: Share, item: Item) -> Bool {
-  item is :post(id)
-    and batches.get(share.batch) is some(batch)
-    and batch.get(id) is some(position)
-    and share.window.covers_position(position)
+  batches.get(share.batch) is some(batch) and batch.covers(share.window, item)
+}
+
+// This is `has`, without looking at each of the feed's shares.
+pub fn Sweep.contains(self, slot: Slot) -> Bool {
+  claim result == @has(slot)
+
+  :post(id) = slot.item else return false
+  places = @batches_of.get(id) else return false
+  shares = @shares.get(slot.feed) else return false
+  for place in places {
+    at = shares.partition_point(share => share.batch < place)
+    if shares.get(at) is some(share) and covers(@batches, share, slot.item) { return true }
+  }
+
+  false
 }
 
 // Adds the followers' copies of these posts.
-pub fn Sweep.add(edit self, batch: Batch, followers: Map<User, Window>) {
+pub fn Sweep.add(edit self, take posts: Map<PostId, Position>, followers: Map<User, Window>) {
   claim every slot: Slot {
     if (old self).has(slot) { @has(slot) }
   }
 
   claim every reader, window in followers {
-    every id, position in batch {
+    every id, position in old posts {
       if window.covers_position(position) { @has(Slot { feed: :home(reader), item: :post(id) }) }
     }
   }
 
-  if batch.is_empty() { return }
-  @batches.push(batch)
+  if posts.is_empty() { return }
+  (batch, at) = (Batch.new(posts), @batches.size)
+  note_batch(edit @batches_of, batch, at)
   for reader, window in followers {
-    if batch.any((_, position) => window.covers_position(position)) {
-      @shares.get_or_insert(:home(reader), []).push(Share { batch: @batches.size - 1, window })
+    invariant every feed, shares in @shares {
+      is_done = feed is :home(owner) and followers.has(owner) and not _rest.has(owner)
+      are_in_order(shares, if is_done { at + 1 } else { at })
+    }
+
+    invariant every feed, earlier in old @shares {
+      @shares.get(feed) is some(shares) and every share in earlier { shares.has(share) }
+    }
+
+    invariant every other, theirs in followers {
+      if batch.covers_any(theirs) and not _rest.has(other) {
+        @shares.get(:home(other)) is some(shares)
+          and shares.has(Share { batch: at, window: theirs })
+      }
+    }
+
+    if batch.covers_any(window) {
+      @shares.get_or_insert(:home(reader), []).push(Share { batch: at, window })
     }
   }
+
+  @batches.push(batch)
 }
 
 // Returns up to `count` of the items that the sweep has in this feed.
@@ -80,18 +159,8 @@ pub fn Sweep.items(self, feed: Feed, count: Int = Int.max_value()) -> List<Item>
       }
     }
 
-    spec earlier = items
-    batch = @batches[share.batch]
-    for id, position in batch {
-      invariant every item in earlier { items.has(item) }
-      invariant every other, place in batch {
-        if share.window.covers_position(place) and not _rest.has(other) { items.has(:post(other)) }
-      }
-
-      if not share.window.covers_position(position) { continue }
-      if items.size >= count { return items }
-      items.push(:post(id))
-    }
+    @batches[share.batch].push_covered(share.window, count, edit items)
+    if items.size >= count { return items }
   }
 
   items
