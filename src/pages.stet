@@ -51,6 +51,10 @@ pub spec fn Page.spans(self, post: Post) -> Bool {
 pub fn released(feed: [Post], horizon: Int?) -> [Post] {
   proved require is_newest_first(feed)
   claim is_newest_first(result)
+  claim every post in result { feed.has(post) }
+  claim every post in feed {
+    result.has(post) or (horizon is some(limit) and post.seq > limit)
+  }
 
   limit = horizon else return feed
   feed[(feed.find_where(post => post.seq <= limit) else feed.size)..]
@@ -126,4 +130,22 @@ pub proof fn next_page_has_the_rest(page: Page, feed: [Post], post: Post) {
   spec shown = page.select(feed)
   claim page.next(shown).spans(post) == (page.spans(post) and not shown.has(post))
   claim if page.spans(post) { shown.size > 0 }
+}
+
+// Take a post from the horizon on that hasn't reached the feed, and isn't dated earlier than any
+// that came before it. It will land above every cursor on any page, so catching up can't skip it.
+pub proof fn no_cursor_passes_a_post_on_its_way(
+  page: Page,
+  feed: [Post],
+  horizon: Int,
+  coming: Post,
+) {
+  require is_newest_first(feed), coming.seq >= horizon
+  require every post in feed {
+    post.seq > coming.seq or (post.seq < coming.seq and post.at <= coming.at)
+  }
+
+  claim every shown in page.select(released(feed, horizon)) { is_above(coming, Cursor.of(shown)) }
+
+  descends(feed)
 }
