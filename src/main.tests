@@ -1488,3 +1488,55 @@ test "whichever part is harmed, and however, a refusal names that part and no ot
     }
   })
 }
+
+test "copied, shared and mentioned posts are caught up on, around events that are refused"
+    with scenarios {
+  with_tool(() => {
+    var members: List<Text> = [follow_event("bob", "ann"), follow_event("bob", "star")]
+    members += [follow_event("cy", "star"), post_event("first", "star", 0)]
+    members += [post_event("copied", "ann", 1), post_event("shared", "star", 2)]
+    expect run_command("run store --popular 2", input: numbered(members)).exit_code == 0
+
+    everything = `"type":"expire","before":"2028-01-01T00:00:00Z","keep":0,`
+    for (field, value) in [("author", `"ann"`), ("reader", "null"), ("id", `"first"`)] {
+      result = run_command("run store", input: numbered(["{everything}\"{field}\":{value}"], 7))
+      expect result.exit_code == 1 and result.stderr.contains("line 1: \"{field}\": ")
+    }
+
+    first: (Text, Text) = ("first", "1970-01-01T00:00:00.000Z/4")
+    copied: (Text, Text) = ("copied", "1970-01-01T00:00:01.000Z/5")
+    shared: (Text, Text) = ("shared", "1970-01-01T00:00:02.000Z/6")
+    expect page_of("bob", "--limit 50 --after {first.1}") == [shared, copied]
+    expect page_of("cy", "--limit 50") == [shared, first]
+
+    members = [`"type":"expire","before":"1970-01-01T00:00:01Z","keep":0,"note":"nightly"`]
+    members.push(post_event("hello", "dee", 3) + `,"mentions":["bob"]`)
+    members.push(post_event("bad", "ann", 4) + `,"mentions":null`)
+    expect run_command("run store", input: numbered(members, 7)) == CommandResult {
+      exit_code: 1,
+      stderr: "fanout: settled after event 8\nfanout: line 3: \"mentions\": must be a list of names\n",
+    }
+
+    expect page_of("bob", "--limit 2 --after {first.1}") == [shared, copied]
+    expect page_of("bob", "--limit 50") == [("hello", "1970-01-01T00:00:03.000Z/8"), shared, copied]
+  })
+}
+
+test "after a drain, each kind of page holds back what the whole feed shows" with scenarios {
+  with_tool(() => {
+    settle_ann_and_star()
+    running = start_slowly([post_event("copied", "ann", 1), post_event("shared", "star", 2)])
+    expect becomes_true(1m, () => ids("bob") == "shared first")
+    interrupt(running, :drain)
+    scenarios.set_disk_fault(:ok)
+
+    options = ["--limit 5", "--before 2030-01-01T00:00:00Z/1", "--after 1969-01-01T00:00:00Z/1"]
+    expect ids("bob") == "shared first"
+    for option in options {
+      expect page_of("bob", option).map(post => post.0) == ["first"]
+    }
+
+    expect run_command(star_command).exit_code == 0
+    for option in options { expect page_of("bob", option).size == 3 }
+  })
+}
