@@ -2,8 +2,8 @@
 //
 // A shard's *horizon* is the number of the earliest post that hasn't reached all of its feeds yet,
 // or else that of the next event. A page holds back the posts beyond its shards' horizons, so that
-// no cursor gets ahead of a post that's on its way. Edits, deletions and the posts that a follow
-// brings in don't move a horizon.
+// no cursor gets ahead of a post that's on its way. Once a post has reached a shard, editing it,
+// deleting it or bringing it to a new follower holds nothing back.
 //
 // Each chunk gives its shard's horizon. An idle shard's would soon be out of date, so a chunk also
 // gives those of the shards that are read along with it, and nothing else has to be written.

@@ -150,10 +150,14 @@ pub fn Site.store_write(edit self, shard: Shard) -> Bool {
   true
 }
 
-pub fn Site.confirm_chunk(edit self, shard: Shard) {
+// The slots in `repeated` are written again even if they're right, as the worker's links may be.
+pub fn Site.confirm_chunk(edit self, shard: Shard, repeated: [Slot] = []) {
   delivery = @under_way.get(shard) else return
   if delivery.stored < delivery.writes.size { return }
-  @planner.confirm(@planner.settled_by(delivery.writes))
+  var settled = @planner.settled_by(delivery.writes)
+  settled.retain(slot => not repeated.has(slot))
+  prove every slot in settled { @store.slots.get(slot) == @planner.community.wanted(slot) }
+  @planner.confirm(settled)
   _ = @under_way.swap_remove(shard)
 }
 
