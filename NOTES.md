@@ -1,8 +1,7 @@
 # Notes
 
 ## Open questions about the spec
-- Should a mention get past a block? The ticket sends a post to each user in `mentions`, and doesn't speak of blocks. Rule 3 is kept, so it doesn't.
-- Should lifting a block bring in the author's earlier mentions? For now it doesn't, just as it doesn't bring back a follow. That goes for those from before the block and those made during it.
+- May a page hold back a post that an earlier page showed? For now it may, if the reader's feed gets its first link to a shared list while an earlier shared post is still spreading. Catching up loses nothing by that, but paging back just then can pass over the post. The same goes for work that an earlier version left unfinished, since it didn't record which posts were new.
 
 ## Rules that must always hold
 1. Once work settles, I have every post that I should: those made since I followed its author, the recent ones from before, and those that mention me, each with its latest text.
@@ -15,11 +14,14 @@
 8. The worker never says "settled" over a store that has lost its journal or a shard.
 9. A kill, a power cut or a drain, at any moment, never leaves a store that's refused.
 10. After `run --compact` exits with 0, no file in the store holds a deleted post's text.
-11. Paging through my feed in either direction shows each post that stays in it exactly once, whatever is posted, edited, deleted or expired between pages.
+11. Paging through my feed in either direction shows each post that stays in it exactly once, whatever is posted, edited, deleted or expired between pages. That leaves out a post for as long as it's held back behind an earlier one.
 12. Once work settles, no feed holds an expired post. Every rule here treats one as deleted.
 13. An expiry never takes a post that's dated `before` or later, or one of its author's latest `keep`.
 14. I don't have to follow an author to get a post that mentions me.
 15. A mention changes no feed but that of the user whom it names.
+16. A mention doesn't get past a block, and lifting a block brings no mention back, whether it was made before the block or during it.
+17. If posts arrive in time order, catching up shows me each new post that stays in my feed exactly once, even while the worker is writing.
+18. An `expire` that names an author, a reader or a post expires nothing.
 
 ## Other rules
 - A block is one-way. If Bob blocks Ann, her posts leave his feed, but she can still follow him.
@@ -33,7 +35,7 @@
 - Posting times are kept to the microsecond, and a leap second counts as the second after it.
 - An edit doesn't move a post. Of two posts with the same time, the one from the later event is shown first.
 - A post's id is used once. A later post with that id is ignored, along with its mentions, even if the first that was heard of it was its deletion. An edit of an unknown or deleted post is ignored too.
-- Ids and names are compared exactly, and can't be empty or have half of a surrogate pair, such as `\ud83d`. In a post's text, such a half becomes U+FFFD. Blank lines and unknown fields are skipped.
+- Ids and names are compared exactly, and can't be empty or have half of a surrogate pair, such as `\ud83d`. In a post's text, such a half becomes U+FFFD. Blank lines and unknown fields are skipped, apart from an expiry's `author`, `reader` and `id`.
 - An event whose `seq` has been consumed is skipped, whatever it says, and the exit code is still 0. So a sender that starts again from 1 loses its deletions and blocks. A line that isn't a JSON object with one valid `seq` is never taken for a repeat, since it may be what's left of a later event.
 - A user counts as active at each of their posts, follows, unfollows, blocks, unblocks and visits, in the order of those events. Each shard serves its own readers in that order, side by side with the others.
 - Whether a post is copied or shared is settled when it arrives, so an author who falls below the threshold has new posts copied again. Readers see no difference.
@@ -48,6 +50,8 @@
 - `keep` counts all of an author's live posts, old or new, whether or not a given reader has them. If it's left out, it's the `--backfill` of the run that consumed the event. A `keep` of null is a bad event, since an expiry can't be undone.
 - `before` and a cursor's time are kept to the microsecond, like posting times.
 - Later events, even deletions, wait until an expiry has reached the last feed that it removes copies from. A drain doesn't wait.
+- A post counts as spreading in a shard until a chunk takes the last of its writes there, including any for edits or follows that came meanwhile. A shared post also counts as spreading until the shard's followers have their links. One that's deleted holds nothing back after the shard's next chunk.
+- Only the top of a feed is held back. A post that's dated earlier than one which pages already show is shown as soon as it's written.
 - A cursor needn't be one that was printed. Any time that a post could have, a slash and a `seq` from 1 will do. If `--after` is at or above `--before`, the page is empty.
 - A part counts as missing if either of its files, NAME.0 and NAME.1, is gone, or both are empty. That goes for a shard that has never been written to as well.
 - `run` also refuses a journal that lacks events which a shard has writes for, since it couldn't delete those posts. Only `run` compares the parts, so `status` and `feed` show an older copy as it is.
