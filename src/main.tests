@@ -1540,3 +1540,32 @@ test "after a drain, each kind of page holds back what the whole feed shows" wit
     for option in options { expect page_of("bob", option).size == 3 }
   })
 }
+
+// Bob follows Star while her shared posts are spreading, once he has seen Ann's later ones. This
+// returns the worker, and the last cursor of his first page.
+fn follow_star_midway() -> (scenarios.HostProcess, Text) {
+  var members: List<Text> = [follow_event("bob", "ann")]
+  members += List.filled_by(10, n => follow_event("r{n}", "star"))
+  members += [post_event("first", "star", 0), post_event("a0", "ann", 1)]
+  expect run_command(star_command, input: numbered(members)).exit_code == 0
+
+  members = List.filled_by(100, n => post_event("s{n}", "star", 2))
+  members += List.filled_by(6, n => post_event("a{n + 1}", "ann", 3 + n))
+  running = start_slowly(members, first: 14)
+  expect becomes_true(1m, () => page_of("bob", "--limit 2").map(post => post.0) == ["a6", "a5"])
+  cursor = page_of("bob", "--limit 2")[1].1
+
+  running.type_text(numbered([follow_event("bob", "star")], first: 120))
+  expect becomes_true(1m, () => ids("bob").contains("s99"))
+  (running, cursor)
+}
+
+test "paging back passes over nothing after a first follow of a popular author" with scenarios {
+  with_tool(() => {
+    (running, a5) = follow_star_midway()
+    if Interruption.all.get(each(0..4)) is some(how) { interrupt(running, how) }
+
+    expect page_of("bob", "--limit 2 --before {a5}").map(post => post.0) == ["a4", "a3"]
+    expect status().contains(`"id":"s`)
+  })
+}
