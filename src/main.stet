@@ -136,16 +136,14 @@ fn print_feed(options: Feed) -> u8 {
   }
 
   page = Page { limit: options.limit, before: options.before, after: options.after }
-  is_paged = page != Page {}
-  posts = pages.released(view.posts, if is_paged { view.horizon } else { none })
   io.with_stdout(
-    add => for post in page.select(posts) {
+    add => for post in page.show(view.posts, view.horizon) {
       add(json.encode(PrintedPost {
         id: post.id,
         author: post.author,
         at: post.at,
         text: post.text,
-        cursor: if is_paged { Cursor.of(post) } else { none },
+        cursor: if page.is_whole_feed() { none } else { Cursor.of(post) },
       }))
 
       add("\n")

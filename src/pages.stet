@@ -46,9 +46,18 @@ pub spec fn Page.spans(self, post: Post) -> Bool {
     and if @after is some(cursor) { is_above(post, cursor) }
 }
 
-// Returns the part of the feed that pages may show. It leaves out the posts at the top that came
-// after the horizon, since an earlier one may still land below them.
-pub fn released(feed: [Post], horizon: Int?) -> [Post] {
+pub fn Page.is_whole_feed(self) -> Bool { self == Page {} }
+
+// Returns the posts that this page shows.
+pub fn Page.show(self, feed: [Post], horizon: Int?) -> [Post] {
+  proved require is_newest_first(feed)
+
+  @select(if @is_whole_feed() { feed } else { released(feed, horizon) })
+}
+
+// Returns the feed without the posts at its top that came after the horizon, since an earlier one
+// may still land below them.
+fn released(feed: [Post], horizon: Int?) -> [Post] {
   proved require is_newest_first(feed)
   claim is_newest_first(result)
   claim every post in result { feed.has(post) }
@@ -61,7 +70,7 @@ pub fn released(feed: [Post], horizon: Int?) -> [Post] {
 }
 
 // Returns the part of the feed that's on this page.
-pub fn Page.select(self, feed: [Post]) -> [Post] {
+fn Page.select(self, feed: [Post]) -> [Post] {
   proved require is_newest_first(feed)
   claim is_newest_first(result)
   claim every post in result { feed.has(post) and @spans(post) }
@@ -121,15 +130,28 @@ spec fn Page.next(self, shown: [Post]) -> Page {
   }
 }
 
-// The next page spans just the posts of this one's span that it didn't show. That depends only on
-// their places, so whatever else changes in between, a post that stays is shown just once.
-pub proof fn next_page_has_the_rest(page: Page, feed: [Post], post: Post) {
+// The next page spans just the posts of this one's span that it didn't show, whatever the horizon.
+// That depends only on their places, so whatever else changes in between, a post that stays is
+// never passed over or shown twice.
+pub proof fn next_page_has_the_rest(page: Page, feed: [Post], horizon: Int?, post: Post) {
   require is_newest_first(feed), feed.has(post)
   require every other in feed { other == post or other.seq != post.seq }
 
-  spec shown = page.select(feed)
-  claim page.next(shown).spans(post) == (page.spans(post) and not shown.has(post))
-  claim if page.spans(post) { shown.size > 0 }
+  // A reader who starts with no cursor goes both ways from there.
+  spec shown = page.show(feed, horizon)
+  spec is_above_start = page.before is none
+    and page.after is none
+    and shown.size > 0
+    and is_above(post, Cursor.of(shown[0]))
+  claim (page.next(shown).spans(post) or is_above_start)
+    == (page.spans(post) and not shown.has(post))
+
+  // Paging back never stops short, and other pages only wait for the horizon.
+  claim if page.spans(post) and shown.size == 0 {
+    page.before is none and horizon is some(limit) and post.seq > limit
+  }
+
+  descends(feed)
 }
 
 // Take a post from the horizon on that hasn't reached the feed, and isn't dated earlier than any
@@ -140,12 +162,12 @@ pub proof fn no_cursor_passes_a_post_on_its_way(
   horizon: Int,
   coming: Post,
 ) {
-  require is_newest_first(feed), coming.seq >= horizon
+  require is_newest_first(feed), coming.seq >= horizon, not page.is_whole_feed()
   require every post in feed {
     post.seq > coming.seq or (post.seq < coming.seq and post.at <= coming.at)
   }
 
-  claim every shown in page.select(released(feed, horizon)) { is_above(coming, Cursor.of(shown)) }
+  claim every shown in page.show(feed, horizon) { is_above(coming, Cursor.of(shown)) }
 
   descends(feed)
 }

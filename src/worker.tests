@@ -1,7 +1,7 @@
 import bytes
 import random
 import system { FakeDisk }
-import ./feeds { Feed, Write, shared_shard }
+import ./feeds { Feed, Post, Write, shared_shard }
 import ./model { Person, Step, Timeline }
 import ./pages { Cursor, Page }
 import ./store { Loaded, View }
@@ -160,6 +160,9 @@ fn Rig.view(self, person: Person, own: Loaded) -> View {
   View.of(person.name, own, lists => @load(shared_shard, feed => lists.has(feed)))
 }
 
+// Returns the posts that aren't held back.
+fn View.released(self) -> [Post] { Page { limit: Int.max_value() }.show(@posts, @horizon) }
+
 // Makes the first or the second of a page's reads.
 fn Rig.read(edit self, person: Person, limit: Int) {
   var own = @readers[person].reading.take() else {
@@ -169,7 +172,7 @@ fn Rig.read(edit self, person: Person, limit: Int) {
 
   if @view(person, own).is_overtaken { own = @load_home(person) }
   view = @view(person, own)
-  released = pages.released(view.posts, view.horizon)
+  released = view.released()
   edit reader = @readers[person]
 
   // A post isn't held back again, unless a first link makes the shared lists' horizon count.
@@ -180,14 +183,14 @@ fn Rig.read(edit self, person: Person, limit: Int) {
 
   (reader.released, reader.had_link) = (released.map(post => "{post.id}"), has_link)
 
-  page = Page { limit, after: reader.cursor }.select(released)
+  page = Page { limit, after: reader.cursor }.show(view.posts, view.horizon)
   reader.shown.append(page.reversed().map(post => "{post.id}"))
   if page.first() is some(first) { reader.cursor = Cursor.of(first) }
 }
 
 fn Rig.held_back(self, person: Person) -> List<Text> {
   view = @view(person, @load_home(person))
-  count = view.posts.size - pages.released(view.posts, view.horizon).size
+  count = view.posts.size - view.released().size
   view.posts[..count].map(post => "{post.id}")
 }
 
@@ -224,6 +227,114 @@ test "catching up skips nothing and waits for nothing needless, in any order of 
     expect rig.held_back(person).is_empty()
     for _ in 0..4 { rig.read(person, 999) }
     rig.timeline.expect_caught_up(person, rig.readers[person].shown)
+  }
+}
+
+// A reader who takes a first page, goes through the rest of their feed by pages that have --before,
+// and then catches up. They go back from that first page, or else forward to it from the start.
+data Scroller {
+  person: Person,
+  is_forward: Bool,
+  page: Page,  // This is the one that they'll ask for next.
+  reading: Loaded? = none,
+  shown: List<Cursor> = [],   // This is oldest first.
+  starts: List<Cursor> = [],  // This has each page's first cursor.
+  // These have been in the feed since the first page, and not above it.
+  staying: List<Cursor> = [],
+  is_done: Bool = false,
+}
+
+const start_of_time = Cursor { at: Moment.epoch(), seq: 0 }
+
+// Makes the first or the second of a page's reads.
+fn Scroller.read(edit self, rig: Rig) {
+  own = @reading.take() else {
+    @reading = rig.load_home(@person)
+    return
+  }
+
+  view = rig.view(@person, own)
+  cursors = @page.show(view.posts, view.horizon).map(post => Cursor.of(post))
+  if cursors.is_empty() {
+    @is_done = @page.before is not none
+    return
+  }
+
+  (first, last) = (cursors[0], cursors[cursors.size - 1])
+  if @page.before is none {
+    @staying = view.posts.map(post => Cursor.of(post)).filter(cursor => cursor.seq <= first.seq)
+    (@page.before, @page.after) = (last, if @is_forward { start_of_time } else { none })
+  } else if @is_forward {
+    @page.after = first
+  } else {
+    @page.before = last
+  }
+
+  @starts.push(first)
+  @shown = (@shown + cursors).sorted_by(cursor => cursor.seq)
+}
+
+fn Scroller.watch(edit self, feed: [Post]) {
+  @staying.retain(cursor => feed.any(post => post.seq == cursor.seq))
+}
+
+fn Rig.feed_of(self, person: Person) -> List<Post> { @view(person, @load_home(person)).posts }
+
+// Leaves the store as a version that wrote no horizons would have.
+fn Rig.downgrade(edit self) {
+  for edit log in @logs {
+    for edit chunk in log { chunk.horizons = [] }
+  }
+
+  @crash()
+}
+
+test "paging back passes over nothing, and any of its pages will do to catch up from" (seed: u64) {
+  var rng = random.new(seed), rig = Rig {}, scrollers = List<Scroller>()
+  is_upgrade = rng.below(4) == 0
+
+  // Without this, every feed would link to Ann's list from the start.
+  rig.consume([:post(:p, :ann, 0), :unfollow(Person.all[rng.below(3)], :ann)])
+  for _ in 0..300 {
+    person = Person.all[rng.below(3)]
+    shard = if rng.below(3) == 0 { shared_shard } else { Feed.home(person.name).shard() }
+    match rng.below(40) {
+      0..=9 => rig.consume([model.draw_step(edit rng)])
+      10..=34 => _ = rig.advance(shard, 1 + rng.below(4))
+      35 | 36 => scrollers.push(Scroller {
+        person,
+        is_forward: rng.below(3) == 0,
+        page: Page { limit: 1 + rng.below(3) },
+      })
+      37 | 38 => rig.compact(shard)
+      else => if is_upgrade { rig.downgrade() } else { rig.crash() }
+    }
+
+    for edit scroller in scrollers {
+      if scroller.is_done { continue }
+      scroller.watch(rig.feed_of(scroller.person))
+      if rng.below(4) == 0 { scroller.read(rig) }
+    }
+  }
+
+  rig.settle()
+  for edit scroller in scrollers {
+    feed = rig.feed_of(scroller.person)
+    while not scroller.is_done and not (scroller.starts.is_empty() and feed.is_empty()) {
+      scroller.read(rig)
+    }
+
+    scroller.watch(feed)
+    expect Set.of(scroller.shown).size == scroller.shown.size
+    expect scroller.staying.all(cursor => scroller.shown.has(cursor))
+
+    // A page of an earlier version's store may be past a post that's on its way.
+    if is_upgrade { continue }
+    for start in scroller.starts {
+      earlier = scroller.shown.filter(cursor => cursor.seq <= start.seq).map(cursor => cursor.seq)
+      later = Page { after: start }.show(feed, none).reversed().map(post => post.seq)
+      rig.timeline.expect_caught_up(scroller.person, (earlier + later).map(seq => "p{seq}"))
+    }
   }
 }
 
@@ -346,11 +457,7 @@ test "a post that an earlier version left spreading holds back a later one" {
   var rig = settled_rig()
   rig.consume([:post(:p, :ann, 0), :post(:p, :ann, 0), :post(:p, :cy, 0)])
   rig.write(shared_shard)
-  for edit log in rig.logs {
-    for edit chunk in log { chunk.horizons = [] }
-  }
-
-  rig.crash()
+  rig.downgrade()
   expect rig.held_back(:cy).is_empty()
   rig.consume([:post(:p, :ann, 0)])
   rig.write(shared_shard)
