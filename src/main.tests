@@ -1522,7 +1522,8 @@ test "copied, shared and mentioned posts are caught up on, around events that ar
   })
 }
 
-test "after a drain, each kind of page holds back what the whole feed shows" with scenarios {
+test "after a drain, just the pages without --before hold back what the whole feed shows"
+    with scenarios {
   with_tool(() => {
     settle_ann_and_star()
     running = start_slowly([post_event("copied", "ann", 1), post_event("shared", "star", 2)])
@@ -1530,14 +1531,21 @@ test "after a drain, each kind of page holds back what the whole feed shows" wit
     interrupt(running, :drain)
     scenarios.set_disk_fault(:ok)
 
-    options = ["--limit 5", "--before 2030-01-01T00:00:00Z/1", "--after 1969-01-01T00:00:00Z/1"]
+    after = "--after 1969-01-01T00:00:00Z/1"
+    before = "--before 2030-01-01T00:00:00Z/1"
+    options: List<Text> = ["--limit 5", after, "--limit 5 {after}"]
+    with_before = options.map(option => "{option} {before}") + [before]
     expect ids("bob") == "shared first"
     for option in options {
       expect page_of("bob", option).map(post => post.0) == ["first"]
     }
 
+    for option in with_before {
+      expect page_of("bob", option).map(post => post.0) == ["shared", "first"]
+    }
+
     expect run_command(star_command).exit_code == 0
-    for option in options { expect page_of("bob", option).size == 3 }
+    for option in options + with_before { expect page_of("bob", option).size == 3 }
   })
 }
 

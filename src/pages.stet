@@ -48,11 +48,16 @@ pub spec fn Page.spans(self, post: Post) -> Bool {
 
 pub fn Page.is_whole_feed(self) -> Bool { self == Page {} }
 
-// Returns the posts that this page shows.
+// Returns the posts that this page shows. With `before`, it holds nothing back. That cursor is
+// already below any post that's on its way, if it came from one of the reader's own pages, and the
+// horizon may have moved back since.
 pub fn Page.show(self, feed: [Post], horizon: Int?) -> [Post] {
   proved require is_newest_first(feed)
+  claim is_newest_first(result) and every post in result { feed.has(post) and @spans(post) }
+  claim if @before is not none { result == @select(feed) }
+  claim if @is_whole_feed() { result == feed }
 
-  @select(if @is_whole_feed() { feed } else { released(feed, horizon) })
+  @select(if @before is not none or @is_whole_feed() { feed } else { released(feed, horizon) })
 }
 
 // Returns the feed without the posts at its top that came after the horizon, since an earlier one
@@ -155,14 +160,16 @@ pub proof fn next_page_has_the_rest(page: Page, feed: [Post], horizon: Int?, pos
 }
 
 // Take a post from the horizon on that hasn't reached the feed, and isn't dated earlier than any
-// that came before it. It will land above every cursor on any page, so catching up can't skip it.
+// that came before it. It will land above every cursor on a page that has no `before`, so catching
+// up can't skip it.
 pub proof fn no_cursor_passes_a_post_on_its_way(
   page: Page,
   feed: [Post],
   horizon: Int,
   coming: Post,
 ) {
-  require is_newest_first(feed), coming.seq >= horizon, not page.is_whole_feed()
+  require is_newest_first(feed), coming.seq >= horizon
+  require page.before is none, not page.is_whole_feed()
   require every post in feed {
     post.seq > coming.seq or (post.seq < coming.seq and post.at <= coming.at)
   }
@@ -170,4 +177,12 @@ pub proof fn no_cursor_passes_a_post_on_its_way(
   claim every shown in page.show(feed, horizon) { is_above(coming, Cursor.of(shown)) }
 
   descends(feed)
+}
+
+// Paging back from such a cursor only gives cursors that are below the post too, whatever has
+// happened to the feed and its horizon since.
+pub proof fn paging_back_stays_below(page: Page, feed: [Post], horizon: Int?, coming: Post) {
+  require is_newest_first(feed)
+  require page.before is some(cursor) and is_above(coming, cursor)
+  claim every shown in page.show(feed, horizon) { is_above(coming, Cursor.of(shown)) }
 }

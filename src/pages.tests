@@ -50,3 +50,12 @@ test "only the top of a feed is held back, so a post with an earlier date leaves
   expect released(feed, 8) == feed[1..] and released(feed, 6) == feed[2..]
   expect released(feed, 0).is_empty() and released([], 3).is_empty()
 }
+
+test "a page with --before holds nothing back, whatever its other options" {
+  feed = [post(40, 9), post(30, 7), post(20, 5), post(10, 8), post(0, 1)]
+  (top, bottom, horizon) = (place(50, 1), place(0, 1), each(0..10))
+  expect Page { before: top }.show(feed, horizon) == feed
+  expect Page { before: top, limit: 2 }.show(feed, horizon) == feed[..2]
+  expect Page { before: top, after: bottom }.show(feed, horizon) == feed[..4]
+  expect Page { before: place(40, 9), after: bottom, limit: 2 }.show(feed, horizon) == feed[2..4]
+}
