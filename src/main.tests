@@ -1573,7 +1573,44 @@ test "paging back passes over nothing after a first follow of a popular author" 
     (running, a5) = follow_star_midway()
     if Interruption.all.get(each(0..4)) is some(how) { interrupt(running, how) }
 
-    expect page_of("bob", "--limit 2 --before {a5}").map(post => post.0) == ["a4", "a3"]
+    page = page_of("bob", "--limit 2 --before {a5}")
+    expect page.map(post => post.0) == ["a4", "a3"]
     expect status().contains(`"id":"s`)
+
+    // Catching up from that page waits for Star's posts, and then misses nothing.
+    var bob = CatchingUp { reader: "bob", cursor: page[0].1 }
+    expect not bob.read_page()
+    if running.exit_code() is none { interrupt(running, :drain) }
+    scenarios.set_disk_fault(:ok)
+    members: List<Text> = [post_event("shared", "star", 10), post_event("copied", "ann", 11)]
+    expect run_command(star_command, input: numbered(members, 121)).exit_code == 0
+    while bob.read_page(3) {}
+    expect bob.shown == ["a5", "a6", "shared", "copied"]
+  })
+}
+
+test "settled pages carry on across a first follow, a deletion and a mention" with scenarios {
+  with_tool(() => {
+    var members: List<Text> = [follow_event("bob", "ann"), follow_event("cy", "star")]
+    members += [follow_event("dee", "star"), post_event("first", "star", 0)]
+    members += [post_event("a1", "ann", 1), post_event("a2", "ann", 2), post_event("s1", "star", 3)]
+    members += [post_event("a3", "ann", 4), post_event("a4", "ann", 5), post_event("a5", "ann", 6)]
+    expect run_command("run store --popular 2", input: numbered(members)).exit_code == 0
+
+    (a1, a2) = ("1970-01-01T00:00:01.000Z/5", "1970-01-01T00:00:02.000Z/6")
+    (a4, a5) = ("1970-01-01T00:00:05.000Z/9", "1970-01-01T00:00:06.000Z/10")
+    expect page_of("bob", "--limit 2") == [("a5", a5), ("a4", a4)]
+
+    members = [follow_event("bob", "star"), `"type":"delete","id":"a4"`]
+    members += [post_event("s2", "star", 7), post_event("hello", "eve", 8) + `,"mentions":["bob"]`]
+    expect run_command("run store --popular 2", input: numbered(members, 11)).exit_code == 0
+    for (options, expected) in [
+      ("--limit 3 --before {a4}", "a3 s1 a2"),
+      ("--before {a2}", "a1 first"),
+      ("--limit 2 --after {a1} --before {a4}", "s1 a2"),
+      ("--limit 5 --after {a5}", "hello s2"),
+    ] {
+      expect page_of("bob", options).map(post => post.0).join(" ") == expected
+    }
   })
 }

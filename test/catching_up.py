@@ -1,5 +1,5 @@
 #!/usr/bin/env python3
-"""Runs the built program with readers who catch up while it writes."""
+"""Runs the built program with readers who catch up or page back while it writes."""
 import json
 import os
 import subprocess
@@ -21,10 +21,14 @@ def post(id, author, second, **more):
     return {"type": "post", "id": id, "author": author, "at": at, "text": "", **more}
 
 
-def page(store, *options):
-    command = [PROGRAM, "feed", store, "bob", "--limit", "50", *options]
+def page(store, *options, limit=50):
+    command = [PROGRAM, "feed", store, "bob", "--limit", str(limit), *options]
     printed = subprocess.run(command, check=True, stdout=subprocess.PIPE).stdout
     return [json.loads(line) for line in printed.splitlines()]
+
+
+def ids(posts):
+    return [each["id"] for each in posts]
 
 
 def expect_each_post_once(store, earlier, posts, batch_size):
@@ -40,9 +44,35 @@ def expect_each_post_once(store, earlier, posts, batch_size):
             del unsent[:batch_size]
             if found := page(store, "--after", cursor):
                 cursor = found[0]["cursor"]
-                shown += [each["id"] for each in reversed(found)]
+                shown += ids(reversed(found))
     assert worker.returncode == 0
-    assert shown == [each["id"] for each in posts]
+    assert shown == ids(posts)
+
+
+def expect_paging_back_after_first_follow(store, star_posts, *options):
+    """Bob follows `star` between two pages, while her earlier posts may still be spreading."""
+    command = [PROGRAM, "run", store, *options]
+    earlier = [follow("bob", "ann")] + [follow(f"r{n}", "star") for n in range(10_000)]
+    earlier += [post("first", "star", 0), post("a0", "ann", 1)]
+    subprocess.run(command, input="".join(lines(earlier, 1)), text=True, check=True)
+
+    later = [post(f"s{n}", "star", 2) for n in range(star_posts)]
+    later += [post(f"a{n}", "ann", 2 + n) for n in range(1, 7)]
+    *posts, last = lines(later + [follow("bob", "star")], len(earlier) + 1)
+    with subprocess.Popen(command, stdin=subprocess.PIPE, text=True) as worker:
+        worker.stdin.writelines(posts)
+        worker.stdin.flush()
+        deadline = time.monotonic() + 120
+        while ids(first := page(store, limit=2)) != ["a6", "a5"]:
+            assert time.monotonic() < deadline, "Ann's posts were never shown"
+
+        worker.stdin.write(last)
+        worker.stdin.close()
+        is_running = True
+        while is_running:
+            is_running = worker.poll() is None
+            assert ids(page(store, "--before", first[1]["cursor"], limit=2)) == ["a4", "a3"]
+    assert worker.returncode == 0
 
 
 def audience():
@@ -63,3 +93,5 @@ def mixed_post(n):
 
 expect_each_post_once("two", audience(), [post("copied", "ann", 1), post("shared", "star", 2)], 2)
 expect_each_post_once("many", audience(), [mixed_post(n) for n in range(1, 601)], 5)
+expect_paging_back_after_first_follow("burst", 200_000)
+expect_paging_back_after_first_follow("trickle", 5000, "--chunk", "1")
