@@ -46,6 +46,17 @@ pub spec fn Page.spans(self, post: Post) -> Bool {
     and if @after is some(cursor) { is_above(post, cursor) }
 }
 
+// True if the page is full, and the post lies beyond its far end.
+spec fn Page.has_no_room(self, shown: [Post], post: Post) -> Bool {
+  shown.size == @limit and every other in shown {
+    if @after is none {
+      post.position() <= other.position()
+    } else {
+      post.position() >= other.position()
+    }
+  }
+}
+
 pub fn Page.is_whole_feed(self) -> Bool { self == Page {} }
 
 // Returns the posts that this page shows. With `before`, it holds nothing back. That cursor is
@@ -53,9 +64,13 @@ pub fn Page.is_whole_feed(self) -> Bool { self == Page {} }
 // horizon may have moved back since.
 pub fn Page.show(self, feed: [Post], horizon: Int?) -> [Post] {
   proved require is_newest_first(feed)
-  claim is_newest_first(result) and every post in result { feed.has(post) and @spans(post) }
-  claim if @before is not none { result == @select(feed) }
-  claim if @is_whole_feed() { result == feed }
+  claim is_newest_first(result)
+  claim every post in result { feed.has(post) and @spans(post) }
+  claim if @limit is some(limit) { result.size <= limit }
+  claim every post in feed {
+    may_wait = @before is none and not @is_whole_feed() and horizon is some(seq) and post.seq > seq
+    if @spans(post) and not result.has(post) { may_wait or @has_no_room(result, post) }
+  }
 
   @select(if @before is not none or @is_whole_feed() { feed } else { released(feed, horizon) })
 }
@@ -80,18 +95,8 @@ fn Page.select(self, feed: [Post]) -> [Post] {
   claim is_newest_first(result)
   claim every post in result { feed.has(post) and @spans(post) }
   claim if @limit is some(limit) { result.size <= limit }
-
-  // A post between the cursors is only left out of a full page, and lies beyond its far end.
   claim every post in feed {
-    if @spans(post) and not result.has(post) {
-      result.size == @limit and every shown in result {
-        if @after is none {
-          post.position() <= shown.position()
-        } else {
-          post.position() >= shown.position()
-        }
-      }
-    }
+    if @spans(post) and not result.has(post) { @has_no_room(result, post) }
   }
 
   (start, end) = @span(feed)
