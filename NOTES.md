@@ -1,7 +1,7 @@
 # Notes
 
 ## Open questions about the spec
-- May a page hold back a post that an earlier page showed? For now it may, if the reader's feed gets its first link to a shared list while an earlier shared post is still spreading. Catching up loses nothing by that, but paging back just then can pass over the post. The same goes for work that an earlier version left unfinished, since it didn't record which posts were new.
+- May a shared post that mentions me drop out of my feed for a moment, if I unfollow its author while it's spreading? For now it may. It can show through my link before my own copy is written, and the link may go first. Even `feed` without options then lacks it, so it isn't counted as staying, and a page that's read just then can pass over it. That takes a post with an earlier date, or paging that didn't start from one of my own pages without `--before`.
 
 ## Rules that must always hold
 1. Once work settles, I have every post that I should: those made since I followed its author, the recent ones from before, and those that mention me, each with its latest text.
@@ -14,14 +14,15 @@
 8. The worker never says "settled" over a store that has lost its journal or a shard.
 9. A kill, a power cut or a drain, at any moment, never leaves a store that's refused.
 10. After `run --compact` exits with 0, no file in the store holds a deleted post's text.
-11. Paging through my feed in either direction shows each post that stays in it exactly once, whatever is posted, edited, deleted or expired between pages. That leaves out a post for as long as it's held back behind an earlier one.
+11. Paging through my feed in either direction never passes over a post that stays in it, and never shows one twice, whatever happens between pages.
 12. Once work settles, no feed holds an expired post. Every rule here treats one as deleted.
 13. An expiry never takes a post that's dated `before` or later, or one of its author's latest `keep`.
 14. I don't have to follow an author to get a post that mentions me.
 15. A mention changes no feed but that of the user whom it names.
 16. A mention doesn't get past a block, and lifting a block brings no mention back, whether it was made before the block or during it.
-17. If posts arrive in time order, catching up shows me each new post that stays in my feed exactly once, even while the worker is writing.
+17. If posts arrive in time order, catching up from my own pages shows me each new post that stays in my feed exactly once, even while the worker is writing. If I start from a page with `--before`, I must have reached it by paging back from one that had none.
 18. An `expire` that names an author, a reader or a post expires nothing.
+19. A page with `--before` holds nothing back, whatever its other options, and whatever state the store was left in.
 
 ## Other rules
 - A block is one-way. If Bob blocks Ann, her posts leave his feed, but she can still follow him.
@@ -51,6 +52,7 @@
 - `before` and a cursor's time are kept to the microsecond, like posting times.
 - Later events, even deletions, wait until an expiry has reached the last feed that it removes copies from. A drain doesn't wait.
 - A post counts as spreading in a shard until a chunk takes the last of its writes there, including any for edits or follows that came meanwhile. A shared post also counts as spreading until the shard's followers have their links. One that's deleted holds nothing back after the shard's next chunk.
+- A page without `--before` may briefly hold back a post that an earlier page showed. That happens if the reader's feed gets its first link to a shared list while an earlier shared post is spreading, or while work that an earlier version left is finished.
 - Only the top of a feed is held back. A post that's dated earlier than one which pages already show is shown as soon as it's written.
 - A cursor needn't be one that was printed. Any time that a post could have, a slash and a `seq` from 1 will do. If `--after` is at or above `--before`, the page is empty.
 - A part counts as missing if either of its files, NAME.0 and NAME.1, is gone, or both are empty. That goes for a shard that has never been written to as well.

@@ -24,7 +24,8 @@ A worker that copies new posts into followers' feeds in resumable chunks. It ser
 - `feed STORE READER` prints a feed, newest first. With any of these options, each line ends with a `cursor`, such as `2027-01-06T09:00:00.000Z/1`. That marks a place in any reader's feed, even once its post has gone.
   - `--before CURSOR` keeps the posts below that place, and `--after CURSOR` those above it.
   - `--limit N` then keeps the newest N, or with `--after` the oldest N. So to go back, pass a page's last cursor to `--before`, and to catch up, pass its first to `--after`. A page still reads the reader's whole shard, so it takes about as long as the whole feed.
-  - A page may hold back the newest posts while an earlier one is still spreading (see "Catching up"). `feed` without options holds nothing back.
+  - Paging in either direction never passes over a post that stays in the feed, and never shows one twice, whatever happens between pages.
+  - A page with `--before` holds nothing back, and nor does `feed` without options. Other pages may hold back the newest posts while an earlier one is still spreading (see "Catching up").
 - `status STORE` prints the number of the latest event that was consumed, and how many feeds each unfinished post, deletion or link to a shared list has left. Like `feed`, it works while a worker is running.
 
 Each event is a line of JSON. `seq` numbers them from 1 with no gaps, for the whole life of the store.
@@ -39,7 +40,9 @@ Each event is a line of JSON. `seq` numbers them from 1 with no gaps, for the wh
 | `expire` | `before` (RFC 3339), and optionally `keep` (from 0) |
 
 **Catching up.** If posts arrive in time order, going on with `--after` from any page's first cursor shows each later post once, whether it's copied, shared or a mention. That holds while the worker is writing, and through drains and kills. It has these limits:
-- A page holds a post back while an earlier one is still spreading to any feed in the reader's shard, or to any shared list if their feed links to one. So an active reader's copies are still written first, but their pages can lag while the worker is behind. If it's stopped midway, they lag until the next run.
+- If the page that you start from had `--before`, the reader must have reached it by paging back from one of their own pages that had none. From any other `--before`, such as a date in the future or another reader's cursor, a page may be past a post that's still on its way.
+- A page without `--before` holds a post back while an earlier one is still spreading to any feed in the reader's shard, or to any shared list if their feed links to one. So an active reader's copies are still written first, but their pages can lag while the worker is behind. If it's stopped midway, they lag until the next run.
+- Such a page may even briefly hold back a post that an earlier page showed, as after a first follow of a popular author. It may then be empty, so keep your cursor and ask again.
 - A post that arrives with an earlier date than one before it may land below a cursor, and so may the posts that a new follow brings in. Catching up doesn't show those.
 - If an earlier version left a post spreading, a cursor that's taken before this version writes to the store may be past it.
 
@@ -104,9 +107,10 @@ That proof stops at the disk. It supposes that a stored write stays stored, and 
 **Expiry.** An expiry takes just the live posts that are dated earlier than `before` and aren't among their author's latest `keep`, or `--backfill` if that's left out. Their ids stay used. It changes no other post, follow or block, and makes nobody active.
 
 **Pages.**
-- A page has the feed's posts that are strictly between its cursors, newest first. If there are more than its limit, it has just that many: the newest, or with `--after` the oldest.
-- If you go on from each page's last cursor (with `--after`, its first) until a page is empty, you see each post in that range once, provided that it's in the feed, and isn't held back, from your first page to your last.
-- Given a horizon, only posts that came after it are held back. And no cursor on any page is past a post from the horizon on that has yet to reach the feed, unless that's dated earlier than one which came before it.
+- A page has the feed's posts that are strictly between its cursors, newest first, apart from any that it holds back. If there are more than its limit, it has just that many: the newest, or with `--after` the oldest.
+- A page with `--before` holds nothing back, and nor does one with no options. Others only hold back posts that came after the horizon.
+- If you go on from each page's last cursor (with `--after`, its first), you never pass over a post that's in the feed from your first page to your last, and never see one twice, whatever the horizon does meanwhile. A page with `--before` is only empty once no post is left in its range. What's above your first page is left for catching up.
+- No cursor on a page without `--before` is past a post from the horizon on that has yet to reach the feed, unless that's dated earlier than one which came before it. Nor is any cursor that you reach by paging back from there.
 
 That the horizon is right is only tested: that the feed lacks no new post from before it, and that it moves on once they've spread. So is the promise about catching up as a whole. The proofs also suppose that no two posts in a feed have the same `seq`. That's only tested, as are printing and reading cursors and passing on the horizon and the options.
 
@@ -129,7 +133,7 @@ That the horizon is right is only tested: that the feed lacks no new post from b
 
 ## What's only tested
 - That work settles, and that the running program's feeds match a plain model's. That includes how its tasks are put together: one writer for each shard, waking them when there's work, and passing on the options.
-- Catching up, with the worker's steps, a page's two reads, compactions and crashes in drawn orders, and on the real program by test/catching_up.py.
+- Catching up and paging back on a busy store, with the worker's steps, a page's two reads, compactions and crashes in drawn orders, and on the real program by test/catching_up.py.
 - Reading events from JSON, their mentions included, refusing an `expire` that names an author, a reader or a post, loading a feed's shards, printing feeds, `status`, messages and exit codes.
 - That an expiry writes only to the feeds that deletions would, and that later events wait for it. Its time and memory are measured by test/expiry.py, and with mentions by test/mentions.py. test/quick_expiries.py times it on stores of many other shapes.
 - Refusing a store that has lost a part or has an older copy of one, and opening one from the first version.
