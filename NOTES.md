@@ -1,7 +1,7 @@
 # Notes
 
 ## Open questions about the spec
-- May a shared post that mentions me drop out of my feed for a moment, if I unfollow its author while it's spreading? For now it may. It can show through my link before my own copy is written, and the link may go first. Even `feed` without options then lacks it, so it isn't counted as staying, and a page that's read just then can pass over it. That takes a post with an earlier date, or paging that didn't start from one of my own pages without `--before`.
+- May a shared post that mentions me drop out of my feed for a moment, if I unfollow its author while it's spreading? For now it may. It can show through my link before my own copy is written, and the link may go first. Even `feed` without options then lacks it, so it isn't counted as staying, and a page that's read just then can pass over it. That can't happen within the limits that README.md gives for catching up. In the same way, a power cut can take back a chunk that a page read before it was synced, until the next run writes it again.
 
 ## Rules that must always hold
 1. Once work settles, I have every post that I should: those made since I followed its author, the recent ones from before, and those that mention me, each with its latest text.
