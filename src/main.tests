@@ -6,7 +6,7 @@ import server/scenarios { CommandResult, becomes_true, run_command, start_comman
 import ./model { Few, Id, Model, Person, Step, Timeline }
 import ./events
 
-fn with_tool(scene: fn()) { scenarios.run(main, autostart: false, scene) }
+pub fn with_tool(scene: fn()) { scenarios.run(main, autostart: false, scene) }
 
 // Returns the steps as lines of input, numbered from `first`.
 fn lines(steps: [Step], first: Int = 1) -> Text {
@@ -50,80 +50,6 @@ test "a post reaches a follower's feed" with scenarios {
     printed = `{"id":"p","author":"ann","at":"2027-01-06T10:00:00.000Z","text":"é\nb"}` + "\n"
     expect run_command("feed store bob") == CommandResult { stdout: printed }
     expect run_command("feed store nobody") == CommandResult {}
-  })
-}
-
-test "feeds match the model, over two runs with different thresholds" (
-  first: List<Step>,
-  second: List<Step>,
-  thresholds: (Few, Few),
-  backfill: Few,
-) with scenarios {
-  with_tool(() => {
-    command = "run store --chunk 2 --backfill {backfill} --popular"
-    expect run_command("{command} {thresholds.0 + 1}", input: lines(first)).exit_code == 0
-    expect run_command("{command} {thresholds.1 + 1}", input: lines(first + second)).exit_code == 0
-    expect_feeds_of(first + second, backfill)
-  })
-}
-
-test "feeds can be read while the worker waits for more events, but it can't be run twice"
-    with scenarios {
-  with_tool(() => {
-    running = start_command("run store")
-    running.type_text(lines(first_post))
-    scenarios.wait(1s)
-    expect ids("bob") == "p"
-    expect run_command("run store") == CommandResult {
-      exit_code: 3,
-      stderr: "fanout: another process is using the journal: busy\n",
-    }
-
-    running.type_text(lines([:delete(:p)], first: 3))
-    expect becomes_true(1s, () => ids("bob") == "")
-    running.close_input()
-    expect running.wait_for_exit(1s) == 0
-  })
-}
-
-test "events that are sent again are skipped" with scenarios {
-  with_tool(() => {
-    expect run_command("run store", input: lines(first_post + [:unfollow(:bob, :ann)])).exit_code
-      == 0
-    expect run_command("run store -", input: lines(first_post)).stderr
-      == "fanout: skipped 2 of the events, as repeats\nfanout: settled after event 3\n"
-    expect ids("bob") == ""
-  })
-}
-
-test "a repeat that makes no sense is skipped too, in the same run or a later one" with scenarios {
-  with_tool(() => {
-    nonsense = `{"seq":2,"type":"like"}` + "\n"
-    skipped = "fanout: skipped 1 of the events, as repeats\n"
-    input = lines(first_post) + nonsense + lines([:post(:q, :ann, 2)], first: 3)
-    expect run_command("run store", input: input)
-      == CommandResult { stderr: skipped + "fanout: settled after event 3\n" }
-    expect run_command("run store", input: nonsense + lines([:delete(:p)], first: 4))
-      == CommandResult { stderr: skipped + "fanout: settled after event 4\n" }
-    expect ids("bob") == "q"
-  })
-}
-
-test "the worker settles what came before a bad or missing event, and goes no further"
-    with scenarios {
-  with_tool(() => {
-    later = lines([:post(:q, :ann, 2)], first: 4)
-    stopped = "fanout: settled after event 2\nfanout: line 3: "
-    expect run_command(
-      "run store",
-      input: lines(first_post) + `{"seq":3,"type":"delete"}` + "\n" + later,
-    ) == CommandResult { exit_code: 1, stderr: stopped + "\"id\": is needed\n" }
-    expect run_command("run store", input: "\n\n" + later)
-      == CommandResult { exit_code: 1, stderr: stopped + "expected event 3, but got 4\n" }
-    expect ids("bob") == "p"
-
-    expect run_command("run store", input: lines([:delete(:p)], first: 3) + later).exit_code == 0
-    expect ids("bob") == "q"
   })
 }
 
@@ -338,16 +264,6 @@ test "whatever fails while the logs are compacted, later deletions and blocks ca
     later: List<Step> = [:delete(:r), :delete(:t), :block(:bob, :ann)]
     expect run_command("run store", input: lines(later, first: 11)).exit_code == 0
     expect_feeds_of(before_faults + during_faults + later)
-  })
-}
-
-test "a new --backfill affects only later follows" with scenarios {
-  with_tool(() => {
-    steps: List<Step> = [:post(:p, :ann, 1), :post(:q, :ann, 2), :follow(:bob, :ann)]
-    expect run_command("run store --backfill 1", input: lines(steps)).exit_code == 0
-    again = lines(steps + [:follow(:bob, :ann), :follow(:cy, :ann), :revise(:p, 1)])
-    expect run_command("run store --backfill 2", input: again).exit_code == 0
-    expect ids("bob") == "q" and ids("cy") == "q p"
   })
 }
 

@@ -1,0 +1,61 @@
+// Which events the worker consumes, skips or stops at.
+import server/scenarios { CommandResult, becomes_true, run_command, start_command }
+import ../main { with_tool }
+import ./helpers/commands { bad_input, consume, ids, refusal, settled }
+import ./helpers/input { delete, first_post, lines, post, unfollow }
+
+test "feeds can be read while the worker waits for more events, but it can't be run twice"
+    with scenarios {
+  with_tool(() => {
+    running = start_command("run store")
+    running.type_text(lines(first_post))
+    scenarios.wait(1s)
+    expect ids("bob") == "p"
+    expect run_command("run store") == refusal("another process is using the journal: busy")
+
+    running.type_text(lines([delete("p")], first: 3))
+    expect becomes_true(1s, () => ids("bob") == "")
+    running.close_input()
+    expect running.wait_for_exit(1s) == 0
+  })
+}
+
+fn settled_with_repeats(after: Int, repeats: Int) -> CommandResult {
+  CommandResult {
+    stderr: "fanout: skipped {repeats} of the events, as repeats\n" + settled(after).stderr,
+  }
+}
+
+test "events that are sent again are skipped" with scenarios {
+  with_tool(() => {
+    consume(first_post + [unfollow("bob", "ann")])
+    expect run_command("run store -", input: lines(first_post)) == settled_with_repeats(3, 2)
+    expect ids("bob") == ""
+  })
+}
+
+test "a repeat that makes no sense is skipped too, in the same run or a later one" with scenarios {
+  with_tool(() => {
+    nonsense = `{"seq":2,"type":"like"}` + "\n"
+    input = lines(first_post) + nonsense + lines([post("q", "ann", 2)], first: 3)
+    expect run_command("run store", input: input) == settled_with_repeats(3, 1)
+    expect run_command("run store", input: nonsense + lines([delete("p")], first: 4))
+      == settled_with_repeats(4, 1)
+    expect ids("bob") == "q"
+  })
+}
+
+test "the worker settles what came before a bad or missing event, and goes no further"
+    with scenarios {
+  with_tool(() => {
+    (bad, later) = (`{"seq":3,"type":"delete"}` + "\n", lines([post("q", "ann", 2)], first: 4))
+    expect run_command("run store", input: lines(first_post) + bad + later)
+      == bad_input(2, `line 3: "id": is needed`)
+    expect run_command("run store", input: "\n\n" + later)
+      == bad_input(2, "line 3: expected event 3, but got 4")
+    expect ids("bob") == "p"
+
+    expect run_command("run store", input: lines([delete("p")], first: 3) + later).exit_code == 0
+    expect ids("bob") == "q"
+  })
+}
