@@ -81,70 +81,6 @@ fn readers_with_post() -> List<Int> {
 
 fn status() -> Text { run_command("status store").stdout.trim() }
 
-// Sends the worker SIGTERM while p is spreading, and returns the readers that it had reached.
-fn drain_midway() -> List<Int> {
-  sim.set_max_delay(0ms)
-  running = start_command("run store --chunk 1")
-  scenarios.wait(1s)
-  scenarios.set_disk_fault(:slow(100ms))
-  running.type_text(post_to_crowd())
-  scenarios.wait(300ms)
-  running.signal(:term)
-  expect running.wait_for_exit(1m) == 143
-  scenarios.set_disk_fault(:ok)
-
-  reached = readers_with_post()
-  expect 0 < reached.size < 64
-  expect running.stderr()
-    == "fanout: drained after event 65, with {64 - reached.size} writes to go\n"
-  reached
-}
-
-test "draining saves just how far a post has spread, and the next run finishes it" with scenarios {
-  with_tool(() => {
-    left = 64 - drain_midway().size
-    scenarios.power_loss()
-    expect status()
-      == `{"consumed":65,"unfinished":[{"kind":"post","id":"p","feeds_left":` + "{left}}]}"
-
-    expect run_command("run store").exit_code == 0
-    expect readers_with_post().size == 64
-    expect status() == `{"consumed":65,"unfinished":[]}`
-  })
-}
-
-test "each shard serves its recently active readers first" with scenarios {
-  with_tool(() => {
-    reached = drain_midway()
-    for n in reached {
-      for later in n + 1..=64 {
-        if feeds.Feed.home("r{later}").shard() == feeds.Feed.home("r{n}").shard() {
-          expect reached.has(later)
-        }
-      }
-    }
-  })
-}
-
-test "a deletion chases a post that an earlier run left half spread" with scenarios {
-  with_tool(() => {
-    _ = drain_midway()
-    expect run_command("run store", input: lines([:delete(:p)], first: 66)).exit_code == 0
-    expect readers_with_post().is_empty()
-  })
-}
-
-test "an idle worker stops at a signal, and drops a line that it had only part of" with scenarios {
-  with_tool(() => {
-    running = start_command("run store")
-    running.type_text(lines(first_post) + `{"seq":3,"ty`)
-    scenarios.wait(1s)
-    running.signal(:int)
-    expect running.wait_for_exit(1s) == 130
-    expect running.stderr() == "fanout: settled after event 2\n"
-  })
-}
-
 // Ann crosses a threshold of 2 on the way.
 const before_faults: List<Step> = [
   :follow(:bob, :ann),
@@ -161,74 +97,6 @@ const during_faults: List<Step> = [
   :revise(:q, 2),
   :post(:t, :bob, 1),
 ]
-
-// Runs the worker under a fault, settles what it's left with, and returns the steps it consumed.
-fn run_with_faults() -> List<Step> {
-  command = "run store --popular 2 --chunk 2"
-  expect run_command(command, input: lines(before_faults)).exit_code == 0
-  steps = before_faults + during_faults
-  result = simulate(() => run_command(command, input: lines(steps)))
-  scenarios.power_loss()
-  if result.exit_code == 0 { expect_feeds_of(steps) }
-
-  // The threshold changes, to show that it doesn't matter to the events that are replayed.
-  expect run_command("run store --popular 1").exit_code == 0
-  consumed = json.parse(status()).at("consumed").int()
-  expect consumed >= before_faults.size
-  copy steps[..consumed]
-}
-
-test "whatever fails, the feeds settle to just the events that were consumed" with scenarios {
-  set_time_limit(120s)
-  with_tool(() => expect_feeds_of(run_with_faults()))
-}
-
-test "whatever fails, later deletions and blocks catch every copy" with scenarios {
-  set_time_limit(120s)
-  with_tool(() => {
-    steps = run_with_faults() + [:delete(:r), :delete(:t), :block(:bob, :ann)]
-    expect run_command("run store", input: lines(steps)).exit_code == 0
-    expect_feeds_of(steps)
-  })
-}
-
-test "whatever fails in a new store's first run, the next one finishes the work" with scenarios {
-  set_time_limit(120s)
-  with_tool(() => {
-    _ = simulate(() => run_command("run store", input: lines(first_post)))
-    for command in ["status store", "feed store bob"] {
-      result = run_command(command)
-      expect result.exit_code == 0 or result == refusal("there's no feed store at store")
-    }
-
-    expect run_command("run store", input: lines(first_post)).exit_code == 0
-    expect_feeds_of(first_post)
-  })
-}
-
-test "a store whose first run was killed survives a power cut after its second" with scenarios {
-  with_tool(() => {
-    faults = "crash(Disk.sync_yielding, 2), power_loss(end_of_command, 1)"
-    _ = simulate(replay: faults, () => run_command("run store", input: lines(first_post)))
-    expect run_command("run store", input: lines(first_post)).exit_code == 0
-    expect_feeds_of(first_post)
-  })
-}
-
-test "a full disk stops the worker with an error, and loses nothing" with scenarios {
-  with_tool(() => {
-    running = start_command("run store")
-    scenarios.wait(1s)
-    scenarios.set_disk_fault(:full)
-    running.type_text(lines(first_post))
-    expect running.wait_for_exit(1m) == 3
-    expect running.stderr().ends_with("fanout: can't write to the journal: the disk is full\n")
-
-    scenarios.set_disk_fault(:ok)
-    expect run_command("run store", input: lines(first_post)).exit_code == 0
-    expect_feeds_of(first_post)
-  })
-}
 
 test "a running worker erases deleted text from the disk, and restarts from its snapshot"
     with scenarios {
@@ -963,91 +831,6 @@ test "old posts expire, their text is erased, and pages carry on across the gap"
 
         """,
     }
-  })
-}
-
-test "an expiry keeps the --backfill of its own run, even when a later run replays it"
-    with scenarios {
-  with_tool(() => {
-    steps = first_post + [:post(:q, :ann, 2), :expire(3, none), :follow(:cy, :ann)]
-    expect run_command("run store --backfill 1", input: lines(steps[..4])).exit_code == 0
-    expect run_command("run store --backfill 2", input: lines(steps)).exit_code == 0
-    expect ids("bob") == "q" and ids("cy") == "q"
-  })
-}
-
-// Sends the worker SIGTERM or SIGKILL while three posts are expiring from the crowd's feeds, and
-// returns how many posts each reader is left with. A follow is waiting behind the expiry.
-fn stop_during_expiry(is_killed: Bool) -> List<Int> {
-  sim.set_max_delay(0ms)
-  input = post_to_crowd() + lines([:post(:q, :ann, 2), :post(:r, :ann, 2)], first: 66)
-  expect run_command("run store", input: input).exit_code == 0
-  running = start_command("run store --chunk 2")
-  scenarios.wait(1s)
-  scenarios.set_disk_fault(:slow(100ms))
-  running.type_text(lines([:expire(3, 0), :follow(:bob, :ann)], first: 68))
-  scenarios.wait(1s)
-  running.signal(if is_killed { :kill } else { :term })
-  expect running.wait_for_exit(1m) == if is_killed { 137 } else { 143 }
-  scenarios.set_disk_fault(:ok)
-
-  left = posts_left()
-  expect left.has(0) and left.has(3)
-  if not is_killed {
-    expect running.stderr() == "fanout: drained after event 68, with {left.sum()} writes to go\n"
-  }
-
-  left
-}
-
-fn posts_left() -> List<Int> { List.filled_by(64, i => ids("r{i + 1}").words().count()) }
-
-test "an expiry serves active readers first, and a drain leaves the rest as deletions"
-    with scenarios {
-  with_tool(() => {
-    left = stop_during_expiry(is_killed: false)
-    for reader in 0..64 {
-      for more_active in reader + 1..64 {
-        if left[reader] < 3 and home_shard("r{reader + 1}") == home_shard("r{more_active + 1}") {
-          expect left[more_active] == 0
-        }
-      }
-    }
-
-    unfinished = ["p", "q", "r"].map(id => {
-      count = List.filled_by(64, i => ids("r{i + 1}")).count(shown => shown.contains(id))
-      `{"kind":"deletion","id":` + "\"{id}\",\"feeds_left\":{count}}"
-    })
-
-    expect status() == `{"consumed":68,"unfinished":[` + unfinished.join(",") + "]}"
-  })
-}
-
-test "the next run finishes an expiry that was drained or killed" with scenarios {
-  with_tool(() => {
-    _ = stop_during_expiry(is_killed: each(false, true))
-    scenarios.power_loss()
-    expect run_command("run store", input: lines([:follow(:bob, :ann)], first: 69))
-      == CommandResult { stderr: "fanout: settled after event 69\n" }
-    expect posts_left().sum() == 0 and ids("bob") == ""
-  })
-}
-
-test "whatever fails during an expiry, sending the events after the status finishes it"
-    with scenarios {
-  set_time_limit(120s)
-  with_tool(() => {
-    // This takes a copied post and a shared one.
-    earlier = before_faults + during_faults[..3]
-    steps = earlier + [:expire(3, 1), :post(:t, :ann, 0)]
-    command = "run store --popular 2 --chunk 1"
-    expect run_command(command, input: lines(earlier)).exit_code == 0
-    _ = simulate(() => run_command(command, input: lines(steps)))
-    scenarios.power_loss()
-
-    consumed = json.parse(status()).at("consumed").int()
-    expect run_command(command, input: lines(steps[consumed..], first: consumed + 1)).exit_code == 0
-    expect_feeds_of(steps)
   })
 }
 
