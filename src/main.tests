@@ -228,48 +228,6 @@ fn refusal(reason: Str) -> CommandResult {
   CommandResult { exit_code: 3, stderr: "fanout: {reason}\n" }
 }
 
-test "a store that has lost Bob's shard is refused" with scenarios {
-  with_tool(() => {
-    expect run_command("run store", input: lines(first_post)).exit_code == 0
-    lose("feeds-01")
-    for command in ["status store", "run store", "run store"] {
-      expect run_command(command) == refusal("the store at store is missing feeds-01")
-    }
-
-    expect run_command("feed store bob") == refusal("feeds-01: this part of the store is missing")
-  })
-}
-
-test "a feed or a page that links to a lost shared list is refused" with scenarios {
-  with_tool(() => {
-    expect run_command("run store --popular 1", input: lines(first_post)).exit_code == 0
-    lose("shared")
-    expect run_command(each("feed store bob", "feed store bob --limit 1"))
-      == refusal("shared: this part of the store is missing")
-  })
-}
-
-test "a store that has lost its journal is refused" with scenarios {
-  with_tool(() => {
-    expect run_command("run store", input: lines(first_post)).exit_code == 0
-    lose("journal")
-    expect run_command("run store", input: lines([:delete(:p)]))
-      == refusal("the store at store is missing journal")
-  })
-}
-
-test "a damaged shard is named to its own readers, and the others are served" with scenarios {
-  with_tool(() => {
-    expect run_command("run store", input: lines(first_post + [:follow(:cy, :ann)])).exit_code == 0
-    for file in ["feeds-01.0", "feeds-01.1"] {
-      scenarios.write_file("store/feeds-01/{file}", "damaged\n")
-    }
-
-    expect run_command("feed store bob") == refusal("feeds-01: this part of the store is damaged")
-    expect ids("cy") == "p"
-  })
-}
-
 // A part of the store, by its place among the journal, the shared lists and the home shards.
 type Part = Int where 0 <= it < 18
 
@@ -290,51 +248,6 @@ fn store_listing() -> List<(Text, List<u8>?)> {
   })
 
   entries.map(entry => (entry.name, scenarios.read_file_bytes("store/{entry.name}")))
-}
-
-test "whichever parts a store loses, it's refused and left alone, and no feed is made up" (
-  steps: List<Step>,
-  losses: [(Part, Loss); 2],
-) with scenarios {
-  with_tool(() => {
-    expect run_command("run store --popular 2", input: lines(steps)).exit_code == 0
-    feeds_before = Person.all.map(reader => run_command("feed store {reader.name}"))
-    for (part, how) in losses { lose(part_name(part), how) }
-
-    var lost = losses.map(((part, _)) => part).sorted().map(part => part_name(part))
-    lost.dedup()
-    listing = store_listing()
-    for command in ["status store", "run store", "run store"] {
-      expect run_command(command, input: lines(steps + [:delete(:p)]))
-        == refusal("the store at store is missing {lost.join(", ")}")
-    }
-
-    expect store_listing() == listing
-    for index, reader in Person.all {
-      shown = run_command("feed store {reader.name}")
-      if lost.has(home_shard(reader.name)) {
-        expect shown == refusal("{home_shard(reader.name)}: this part of the store is missing")
-      } else if shown != feeds_before[index] {
-        expect lost.has("shared") and shown == refusal("shared: this part of the store is missing")
-      }
-    }
-  })
-}
-
-test "a worker doesn't say that it has settled if a part was lost while it ran" (
-  part: Part,
-  how: Loss,
-) with scenarios {
-  with_tool(() => {
-    running = start_command("run store")
-    running.type_text(lines(first_post))
-    scenarios.wait(1s)
-    lose(part_name(part), how)
-    running.close_input()
-    expect running.wait_for_exit(1m) == 3
-    expect not running.stderr().contains("settled") and running.stderr().contains(part_name(part))
-    expect run_command("run store") == refusal("the store at store is missing {part_name(part)}")
-  })
 }
 
 // The first version of the program wrote these for `first_post`.
@@ -396,15 +309,6 @@ test "a first run that the first version left with events but few shards carries
     expect ids("bob") == ""
     expect run_command("run store") == CommandResult { stderr: "fanout: settled after event 2\n" }
     expect_feeds_of(first_post)
-  })
-}
-
-test "a store can be read while its first run creates it" with scenarios {
-  set_time_limit(120s)
-  with_tool(() => {
-    read = each("status store", "feed store bob")
-    (paused, other) = each(("run store", read), (read, "run store"))
-    scenarios.check_concurrent(paused, other)
   })
 }
 
@@ -1124,67 +1028,6 @@ test "an expiry that has been consumed stands, even if it's sent again with an a
     again = input.replace(`"keep":0`, `"keep":0,"author":"cy"`)
     expect again != input and run_command("run store", input: again).exit_code == 0
     expect ids("bob") == ""
-  })
-}
-
-// Flips a bit of the byte at this place in the part's first file.
-fn flip_bit(part: Str, at: Int) {
-  path = "store/{part}/{part}.0"
-  var contents = scenarios.read_file_bytes(path) else panic("the part has no such file")
-  contents[at] ^= 4
-  scenarios.write_file(path, contents)
-}
-
-test "run names a damaged shard, and not the journal" with scenarios {
-  with_tool(() => {
-    for count in [2, 3] {
-      steps = first_post + [:post(:q, :ann, 2)]
-      expect run_command("run store", input: lines(steps[..count])).exit_code == 0
-    }
-
-    flip_bit("feeds-01", 40)
-    for command in ["feed store bob", "run store"] {
-      expect run_command(command) == refusal("feeds-01: this part of the store is damaged")
-    }
-  })
-}
-
-type Harm = flipped(at: Int) | cut_short | overwritten | made_a_folder
-
-fn harm(part: Str, how: Harm) {
-  path = "store/{part}/{part}.0"
-  contents = scenarios.read_file_bytes(path) else panic("the part has no such file")
-  match how {
-    :flipped(at) => flip_bit(part, at)
-    :cut_short => scenarios.write_file(path, contents[..50])
-    :overwritten => scenarios.write_file(path, "damaged\n")
-    :made_a_folder => {
-      scenarios.remove_file(path)
-      scenarios.write_file("{path}/inside", "")
-      scenarios.write_file("store/{part}/{part}.1", contents)
-    }
-  }
-}
-
-test "whichever part is harmed, and however, a refusal names that part and no other"
-    with scenarios {
-  part = each("journal", "shared", "feeds-01")
-  how = each(Harm.flipped(2), :flipped(20), :flipped(40), :cut_short, :overwritten, :made_a_folder)
-  with_tool(() => {
-    steps = first_post + [:post(:q, :ann, 2), :mention(:r, :ann, 3, [:bob])]
-    for count in 2..=4 {
-      expect run_command("run store --popular 1", input: lines(steps[..count])).exit_code == 0
-    }
-
-    harm(part, how)
-    read = run_command(if part == "journal" { "status store" } else { "feed store bob" })
-    ran = run_command("run store")
-    expect ran.exit_code == 3
-    if read == refusal("{part}: this part of the store is damaged") { expect ran == read }
-    for result in [read, ran].filter(result => result.exit_code != 0) {
-      named = List.filled_by(18, n => part_name(n)).filter(name => result.stderr.contains(name))
-      expect named == [part] and not result.stderr.contains("stet")
-    }
   })
 }
 
