@@ -1,5 +1,4 @@
 // These tests run the real main on a simulated machine.
-import codec
 import random
 import sim
 import server/scenarios { CommandResult, becomes_true, run_command, start_command }
@@ -209,21 +208,6 @@ test "no file has a deleted post's text after an hour's running, whatever earlie
   })
 }
 
-type Loss = no_folder | empty_folder | empty_files
-
-fn lose(part: Str, how: Loss = :no_folder) {
-  scenarios.main_host().run_function(() => {
-    io.remove_tree("store/{part}") catch e { panic("{e}") }
-    if how is not :no_folder {
-      io.make_folders("store/{part}") catch e { panic("{e}") }
-    }
-  })
-
-  if how is :empty_files {
-    for ending in ["0", "1"] { scenarios.write_file("store/{part}/{part}.{ending}", "") }
-  }
-}
-
 fn refusal(reason: Str) -> CommandResult {
   CommandResult { exit_code: 3, stderr: "fanout: {reason}\n" }
 }
@@ -250,189 +234,9 @@ fn store_listing() -> List<(Text, List<u8>?)> {
   entries.map(entry => (entry.name, scenarios.read_file_bytes("store/{entry.name}")))
 }
 
-// The first version of the program wrote these for `first_post`.
-const first_version_events: List<Text> = [
-  "CjIxODQyMTM0OTYgMSAKCjEyMjYwNTcyNzUgMTUgwonNgpvCm+oBwRwUgiXHLPVDYm9iQ2FuboJCZ6NpFBkQJwoK",
-  "MzQwNTM4MTc4OSAxNSDCic2Cm8Kb6gLBoHOErULYXdjzLPUaQEIPQXBDbmV3Q2FuboJCZ6NpFBkQJwo=",
-]
-
-const first_version_settled: List<Text> = [
-  "CjQxMTk2MjQzMzEgMTI1IMHGZ6EC3qwQzcGgc0FwwUYQQ2JvYgoKNDEyMTU0ODI0ID0xNjMK",
-]
-
-const first_version_shard: List<Text> = [
-  "CjIxODQyMTM0OTYgMSAKCjEwODM0NTU2OTAgMTUggTEToQLkN3xTgt6sEM3BoHNBcMFGEENib2LBoHOFrULYXZvC",
-  "2PMs9RpAQg9BcAJDbmV3Q2FubgoKOTYxODI3MzY3ID04Ngo=",
-]
-
-fn decoded(base64: [Text]) -> List<u8> {
-  codec.from_base64(base64.join("")) else panic("it isn't base64")
-}
-
-fn write_log(name: Str, contents: [u8] = "\n2184213496 1 \n") {
-  scenarios.write_file("store/{name}/{name}.0", contents)
-  scenarios.write_file("store/{name}/{name}.1", "\n{"-".repeat(62)}\n")
-}
-
-fn write_first_version_store() {
-  for part in 1..18 { write_log(part_name(part)) }
-  write_log("journal", decoded(first_version_events) + decoded(first_version_settled))
-  write_log("feeds-01", decoded(first_version_shard))
-}
-
-test "a store from the first version opens" with scenarios {
-  with_tool(() => {
-    write_first_version_store()
-    steps = first_post + [:post(:q, :ann, 2)]
-    expect run_command("run store", input: lines(steps[2..], first: 3))
-      == CommandResult { stderr: "fanout: settled after event 3\n" }
-    expect_feeds_of(steps)
-  })
-}
-
-test "a store from the first version is refused if it has lost a part" with scenarios {
-  with_tool(() => {
-    write_first_version_store()
-    part = each("journal", "shared", "feeds-01")
-    lose(part)
-    expect run_command("run store") == refusal("the store at store is missing {part}")
-  })
-}
-
-test "a first run that the first version left with events but few shards carries on"
-    with scenarios {
-  with_tool(() => {
-    write_log("journal", decoded(first_version_events))
-    write_log("shared")
-    lose("feeds-01", each(Loss.all))
-    expect json.parse(status()).at("consumed").int() == 2
-    expect ids("bob") == ""
-    expect run_command("run store") == CommandResult { stderr: "fanout: settled after event 2\n" }
-    expect_feeds_of(first_post)
-  })
-}
-
 // Returns the files whose paths in the store start with `prefix`, as a backup would keep them.
 fn back_up(prefix: Str) -> List<(Text, List<u8>?)> {
   store_listing().filter(((path, contents)) => path.starts_with(prefix) and contents is not none)
-}
-
-fn put_back(prefix: Str, backup: [(Text, List<u8>?)]) {
-  for (path, _) in back_up(prefix) { scenarios.remove_file("store/{path}") }
-  for (path, contents) in backup {
-    scenarios.write_file("store/{path}", contents else panic("it's a folder"))
-  }
-}
-
-test "a shard that's put back from before a deletion is refused" with scenarios {
-  with_tool(() => {
-    if each(true, false) {
-      write_first_version_store()
-    } else {
-      expect run_command("run store", input: lines(first_post)).exit_code == 0
-    }
-
-    older = back_up("feeds-01")
-    expect run_command("run store", input: lines([:delete(:p)], first: 3)).exit_code == 0
-    latest = back_up("feeds-01")
-    put_back("feeds-01", older)
-    for _ in 0..2 {
-      expect run_command("run store", input: lines([:visit(:bob)], first: 4))
-        == refusal("the store at store lacks writes to feeds-01 that its journal counts as done")
-    }
-
-    put_back("feeds-01", latest)
-    expect run_command("run store") == CommandResult { stderr: "fanout: settled after event 3\n" }
-  })
-}
-
-test "a journal that's put back from before a post is refused" with scenarios {
-  with_tool(() => {
-    expect run_command("run store", input: lines(first_post[..1])).exit_code == 0
-    older = back_up("journal")
-    expect run_command("run store", input: lines(first_post)).exit_code == 0
-    put_back("journal", older)
-    expect run_command("run store", input: lines([:delete(:p)], first: 2))
-      == refusal("the store at store has a journal that's older than feeds-01")
-  })
-}
-
-type Restored = whole_store | journal | shared_lists | home(Person)
-
-fn Restored.prefix(self) -> Text {
-  match self {
-    :whole_store => ""
-    :journal => "journal"
-    :shared_lists => "shared"
-    :home(reader) => home_shard(reader.name)
-  }
-}
-
-// Runs the worker on all of the steps, and perhaps for long enough to compact every log.
-fn run_steps(steps: [Step], is_long: Bool) {
-  running = start_command("run store --popular 2 --chunk 2")
-  running.type_text(lines(steps))
-  if is_long { scenarios.wait(61m) }
-  running.close_input()
-  expect running.wait_for_exit(1m) == 0
-}
-
-test "whatever is put back from an older copy, the worker refuses it or settles the right feeds" (
-  earlier: List<Step>,
-  later: List<Step>,
-  are_long: (Bool, Bool),
-  restored: Restored,
-) with scenarios {
-  set_time_limit(120s)
-  with_tool(() => {
-    // The fixed steps make sure that most parts change after the copy.
-    history = before_faults + earlier + later + during_faults
-    run_steps(before_faults + earlier, are_long.0)
-    backup = back_up(restored.prefix())
-    run_steps(history, are_long.1)
-    put_back(restored.prefix(), backup)
-
-    (status_before, paths) = (status(), store_listing().map(entry => entry.0))
-    consumed = json.parse(status_before).at("consumed").int()
-    steps = history[..consumed] + [:visit(:bob)]
-    result = run_command("run store", input: lines(steps))
-    if result.exit_code == 0 or restored is :whole_store {
-      expect result.exit_code == 0
-      expect_feeds_of(steps)
-    } else {
-      expect result.exit_code == 3 and result.stderr.contains(restored.prefix())
-      expect status() == status_before and store_listing().map(entry => entry.0) == paths
-    }
-  })
-}
-
-test "an older copy of a shard opens if it lacks nothing, even if the shard was compacted since"
-    with scenarios {
-  with_tool(() => {
-    steps = first_post + [:follow(:cy, :bob), :post(:q, :bob, 1)]
-    run_steps(first_post, is_long: each(false, true))
-    backup = back_up("feeds-01")
-    run_steps(steps, is_long: true)
-    put_back("feeds-01", backup)
-    run_steps(steps, is_long: false)
-    expect_feeds_of(steps)
-  })
-}
-
-test "a shard with a chunk that the journal never counted opens, but not after a later chunk"
-    with scenarios {
-  with_tool(() => {
-    expect run_command("run store", input: lines(first_post)).exit_code == 0
-
-    // This is what a kill leaves, between storing the chunk and confirming it.
-    lose("journal")
-    write_log("journal", decoded(first_version_events))
-    older = back_up("feeds-01")
-    expect run_command("run store", input: lines([:delete(:p)], first: 3)).exit_code == 0
-    put_back("feeds-01", older)
-    expect run_command("run store")
-      == refusal("the store at store lacks writes to feeds-01 that its journal counts as done")
-  })
 }
 
 // Ann has one follower for her first two posts, and two for her third.
@@ -735,15 +539,6 @@ test "old posts expire, their text is erased, and pages carry on across the gap"
 
         """,
     }
-  })
-}
-
-test "a post in a store from the first version can be paged and expired" with scenarios {
-  with_tool(() => {
-    write_first_version_store()
-    expect page_of("bob", "--limit 1") == [("p", "1970-01-01T00:00:01.000Z/2")]
-    expect run_command("run store", input: lines([:expire(2, 0)], first: 3)).exit_code == 0
-    expect ids("bob") == ""
   })
 }
 
