@@ -63,154 +63,7 @@ test "wrong command lines are refused" with scenarios {
   })
 }
 
-// Returns 64 readers' follows of Ann, and then her post p, as events 1 to 65. Each reader is more
-// recently active than the one before.
-fn post_to_crowd() -> Text {
-  var text = ""
-  for seq in 1..=64 {
-    text.add("\{\"seq\":{seq},\"type\":\"follow\",\"reader\":\"r{seq}\",\"author\":\"ann\"}\n")
-  }
-
-  text + lines([:post(:p, :ann, 1)], first: 65)
-}
-
-fn readers_with_post() -> List<Int> {
-  List.filled_by(64, i => i + 1).filter(n => ids("r{n}") == "p")
-}
-
 fn status() -> Text { run_command("status store").stdout.trim() }
-
-// Ann crosses a threshold of 2 on the way.
-const before_faults: List<Step> = [
-  :follow(:bob, :ann),
-  :post(:p, :ann, 2),
-  :post(:q, :ann, 3),
-  :follow(:ann, :bob),
-]
-
-const during_faults: List<Step> = [
-  :post(:r, :ann, 1),
-  :follow(:cy, :ann),
-  :post(:s, :ann, 0),
-  :delete(:p),
-  :revise(:q, 2),
-  :post(:t, :bob, 1),
-]
-
-test "a running worker erases deleted text from the disk, and restarts from its snapshot"
-    with scenarios {
-  with_tool(() => {
-    steps = first_post + [:revise(:p, 3), :post(:q, :ann, 2), :delete(:p)]
-    running = start_command("run store")
-    running.type_text(lines(steps[..4]))
-    scenarios.wait(1s)
-    running.type_text(lines(steps))
-    scenarios.wait(1s)
-    expect scenarios.count_files_containing("version 3") == 2
-    scenarios.wait(2h)
-    expect scenarios.count_files_containing("version 3") == 0
-
-    running.signal(:kill)
-    all_steps = steps + [:follow(:cy, :ann), :post(:p, :ann, 1)]
-    expect run_command("run store", input: lines(all_steps)).exit_code == 0
-    expect_feeds_of(all_steps)
-  })
-}
-
-test "whatever fails while the logs are compacted, later deletions and blocks catch every copy"
-    with scenarios {
-  set_time_limit(120s)
-  with_tool(() => {
-    running = start_command("run store --popular 2")
-    running.type_text(lines(before_faults + during_faults))
-    scenarios.wait(1s)
-    simulate(() => scenarios.wait(2h))
-    scenarios.power_loss()
-    expect_feeds_of(before_faults + during_faults)
-
-    later: List<Step> = [:delete(:r), :delete(:t), :block(:bob, :ann)]
-    expect run_command("run store", input: lines(later, first: 11)).exit_code == 0
-    expect_feeds_of(before_faults + during_faults + later)
-  })
-}
-
-test "deleted text is erased even if the deletion is the first thing that a run does"
-    with scenarios {
-  with_tool(() => {
-    steps: List<Step> = [
-      each(Step.visit(:bob), :follow(:bob, :ann)),
-      :post(:p, :ann, 1),
-      :revise(:p, 3),
-    ]
-    expect run_command("run store", input: lines(steps)).exit_code == 0
-    running = start_command("run store")
-    running.type_text(lines([:delete(:p)], first: 4))
-    scenarios.wait(2h)
-    expect scenarios.count_files_containing("version 3") == 0
-  })
-}
-
-test "deleted text is erased from a feed that lost the post in an earlier run" with scenarios {
-  with_tool(() => {
-    steps = first_post + [:revise(:p, 3), :unfollow(:bob, :ann), :delete(:p)]
-    for count in [3, 4] {
-      expect run_command("run store", input: lines(steps[..count])).exit_code == 0
-    }
-
-    running = start_command("run store")
-    running.type_text(lines(steps))
-    scenarios.wait(2h)
-    expect scenarios.count_files_containing("version 3") == 0
-  })
-}
-
-// Like `lines`, but each text names its post, so that it can be found on the disk.
-fn marked_lines(steps: [Step], first: Int) -> Text {
-  var text = ""
-  for index, step in steps {
-    line = lines([step], first + index)
-    text.add(match step {
-      :post(id, _, _) | :mention(id, _, _, _) | :revise(id, _) =>
-        line.replace(`"text":"`, `"text":"` + "words of {id} ")
-      else => line
-    })
-  }
-
-  text
-}
-
-test "no file has a deleted post's text after an hour's running, whatever earlier runs did" (
-  short_runs: [List<Step>; 2],
-  long_run: [(List<Step>, u8); 2],
-) with scenarios {
-  set_time_limit(120s)
-  with_tool(() => {
-    var history = List<Step>()
-    for steps in short_runs {
-      input = marked_lines(steps, history.size + 1)
-      expect run_command("run store --popular 2", input: input).exit_code == 0
-      history.extend(steps)
-    }
-
-    running = start_command("run store --popular 2")
-    for (steps, minutes_before) in long_run {
-      scenarios.wait(1m * Int(minutes_before))
-      running.type_text(marked_lines(steps, history.size + 1))
-      history.extend(steps)
-    }
-
-    scenarios.wait(61m)
-    for step in history {
-      if step is :delete(id) {
-        expect scenarios.count_files_containing("words of {id} ") == 0
-      }
-    }
-  })
-}
-
-fn refusal(reason: Str) -> CommandResult {
-  CommandResult { exit_code: 3, stderr: "fanout: {reason}\n" }
-}
 
 // A part of the store, by its place among the journal, the shared lists and the home shards.
 type Part = Int where 0 <= it < 18
@@ -224,172 +77,6 @@ fn part_name(part: Part) -> Text {
 }
 
 fn home_shard(reader: Str) -> Text { part_name(feeds.Feed.home("{reader}").shard() + 1) }
-
-// Returns the store's folders and files, with what each file holds.
-fn store_listing() -> List<(Text, List<u8>?)> {
-  entries = scenarios.main_host().run_function(() => {
-    io.walk("store", _ => true) catch e { panic("{e}") }
-  })
-
-  entries.map(entry => (entry.name, scenarios.read_file_bytes("store/{entry.name}")))
-}
-
-// Returns the files whose paths in the store start with `prefix`, as a backup would keep them.
-fn back_up(prefix: Str) -> List<(Text, List<u8>?)> {
-  store_listing().filter(((path, contents)) => path.starts_with(prefix) and contents is not none)
-}
-
-// Ann has one follower for her first two posts, and two for her third.
-const crossing_events = """
-  \{"seq": 1, "type": "follow", "reader": "bob", "author": "ann"}
-  \{"seq": 2, "type": "post", "id": "p1", "author": "ann", "at": "2027-01-06T09:00:00Z", "text": "Copied"}
-  \{"seq": 3, "type": "post", "id": "p2", "author": "ann", "at": "2027-01-06T10:00:00Z", "text": "Secret"}
-  \{"seq": 4, "type": "follow", "reader": "cy", "author": "ann"}
-  \{"seq": 5, "type": "post", "id": "p3", "author": "ann", "at": "2027-01-06T11:00:00Z", "text": "Helo"}
-  \{"seq": 6, "type": "edit", "id": "p3", "text": "Shared"}
-  \{"seq": 7, "type": "delete", "id": "p2"}
-
-  """
-
-test "--compact erases deleted and replaced text, even after a bad event" with scenarios {
-  with_tool(() => {
-    shared = `{"id":"p3","author":"ann","at":"2027-01-06T11:00:00.000Z","text":"Shared"}` + "\n"
-    copied = `{"id":"p1","author":"ann","at":"2027-01-06T09:00:00.000Z","text":"Copied"}` + "\n"
-    scenarios.write_file("events.jsonl", crossing_events)
-    expect run_command("run store events.jsonl --popular 2 --compact")
-      == CommandResult { stderr: "fanout: settled after event 7\n" }
-    expect run_command("feed store cy") == CommandResult { stdout: shared + copied }
-    scenarios.remove_file("events.jsonl")
-    for text in ["Secret", "Helo"] { expect scenarios.count_files_containing(text) == 0 }
-
-    delete = `"type": "delete", "id":`
-    input = "\{\"seq\": 8, {delete} \"p1\"}\n\{\"seq\": 10, {delete} \"p3\"}\n"
-    settled = "fanout: settled after event 8\n"
-    expect run_command("run store --compact", input: input) == CommandResult {
-      exit_code: 1,
-      stderr: settled + "fanout: line 2: expected event 9, but got 10\n",
-    }
-
-    expect scenarios.count_files_containing("Copied") == 0
-    expect run_command("run store --compact", input: "\{\"seq\": 1, {delete} \"p3\"}\n")
-      == CommandResult { stderr: "fanout: skipped 1 of the events, as repeats\n" + settled }
-    expect status() == `{"consumed":8,"unfinished":[]}`
-    expect run_command("feed store bob") == CommandResult { stdout: shared }
-
-    for file in ["feeds-01.0", "feeds-01.1"] {
-      scenarios.write_file("store/feeds-01/{file}", "damaged\n")
-    }
-
-    expect run_command("feed store bob") == refusal("feeds-01: this part of the store is damaged")
-    expect run_command("feed store cy") == CommandResult { stdout: shared }
-  })
-}
-
-test "--compact with no events erases what earlier runs left, and changes no feed" (
-  runs: [List<Step>; 2],
-) with scenarios {
-  set_time_limit(120s)
-  with_tool(() => {
-    var history = List<Step>()
-    for steps in [before_faults + runs[0], during_faults + runs[1]] {
-      input = marked_lines(steps, history.size + 1)
-      expect run_command("run store --popular 2", input: input).exit_code == 0
-      history.extend(steps)
-    }
-
-    reads = Person.all.map(reader => "feed store {reader.name}") + ["status store"]
-    shown = reads.map(read => run_command(read))
-    expect scenarios.count_files_containing("words of p ") > 0
-    expect run_command("run store --compact").exit_code == 0
-    expect reads.map(read => run_command(read)) == shown
-
-    var model = Model.new(20)
-    for step in history { model.apply(step.action()) }
-    for id in Id.all {
-      for text in ["new", "version 0", "version 1", "version 2", "version 3"] {
-        if model.text_of(id.name) != text {
-          expect scenarios.count_files_containing("words of {id} {text}") == 0
-        }
-      }
-    }
-  })
-}
-
-test "whatever fails during --compact, it exits with 0 only if the text is gone, and can be rerun"
-    with scenarios {
-  set_time_limit(120s)
-  with_tool(() => {
-    steps = before_faults + [:revise(:p, 3)] + during_faults
-    expect run_command("run store --popular 2", input: lines(steps[..5])).exit_code == 0
-    result = simulate(() => run_command("run store --popular 2 --compact", input: lines(steps)))
-    if result.exit_code != 0 {
-      expect run_command("run store --compact", input: lines(steps)).exit_code == 0
-    }
-
-    expect scenarios.count_files_containing("version 3") == 0
-    scenarios.power_loss()
-    expect run_command("run store").exit_code == 0
-    expect_feeds_of(steps)
-  })
-}
-
-test "--compact exits with 3 if there's no room to finish, even after a bad event" with scenarios {
-  with_tool(() => {
-    steps = first_post + [:revise(:p, 3), :delete(:p)]
-    expect run_command("run store", input: lines(steps)).exit_code == 0
-    running = start_command("run store --compact")
-    scenarios.wait(1s)
-    scenarios.set_disk_fault(:full)
-    running.type_text(each("", "nonsense\n"))
-    running.close_input()
-    expect running.wait_for_exit(1m) == 3
-    expect running.stderr().contains("fanout: can't compact ")
-    expect not running.stderr().contains("settled")
-
-    scenarios.set_disk_fault(:ok)
-    expect run_command("run store --compact").exit_code == 0
-    expect scenarios.count_files_containing("version 3") == 0
-  })
-}
-
-// Returns the parts of the store that have the text in one of their files.
-fn parts_with(text: Str) -> List<Text> {
-  back_up("").filter_map(((path, contents)) => {
-    if contents is some(held) and held.contains(text) { "{path.cut('/').0}" } else { none }
-  })
-}
-
-test "--popular decides which posts are shared and which are copied" with scenarios {
-  with_tool(() => {
-    expect run_command("run store --popular 2 --compact", input: crossing_events).exit_code == 0
-    expect parts_with("Shared") == ["journal", "shared"]
-    expect parts_with("Copied") == ["feeds-01", home_shard("cy"), "journal"]
-  })
-}
-
-test "a drain cuts --compact short, and the next one finishes it" with scenarios {
-  with_tool(() => {
-    sim.set_max_delay(0ms)
-    input = post_to_crowd() + lines([:revise(:p, 3)], first: 66)
-    expect run_command("run store", input: input).exit_code == 0
-    running = start_command("run store --compact")
-    running.type_text(lines([:revise(:p, 1)], first: 67))
-    scenarios.wait(1s)
-    count_before = parts_with("version 3").size
-    scenarios.set_disk_fault(:slow(1s))
-    running.close_input()
-    expect becomes_true(5m, () => parts_with("version 3").size < count_before)
-    running.signal(:term)
-    expect running.wait_for_exit(5m) == 143
-    scenarios.set_disk_fault(:ok)
-
-    // The journal is compacted last.
-    expect parts_with("version 3").has("journal")
-
-    expect run_command("run store --compact").exit_code == 0
-    expect parts_with("version 3").is_empty() and readers_with_post().size == 64
-  })
-}
 
 // Returns the id and the cursor of each post on the page.
 fn page_of(reader: Str, options: Str) -> List<(Text, Text)> {

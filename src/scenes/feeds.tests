@@ -4,6 +4,7 @@ import ../events { Action }
 import ../main { with_tool }
 import ../model { Few, Step }
 import ./helpers/commands { consume, expect_feeds_of, ids }
+import ./helpers/files { home_shard, parts_with }
 import ./helpers/input { drawn, follow, post, revise }
 
 test "feeds match the model, over two runs with different thresholds" (
@@ -27,5 +28,15 @@ test "a new --backfill affects only later follows" with scenarios {
     consume(earlier, "--backfill 1")
     consume(earlier + later, "--backfill 2")
     expect ids("bob") == "q" and ids("cy") == "q p"
+  })
+}
+
+test "--popular decides which posts are shared and which are copied" with scenarios {
+  with_tool(() => {
+    var events: List<Action> = [follow("bob", "ann"), post("p", "ann", 1, "Copied")]
+    events += [follow("cy", "ann"), post("q", "ann", 2), revise("q", "Shared")]
+    consume(events, "--popular 2 --compact")
+    expect parts_with("Shared") == ["journal", "shared"]
+    expect parts_with("Copied") == ["feeds-01", home_shard("cy"), "journal"]
   })
 }

@@ -1,8 +1,16 @@
 // Which events the worker consumes, skips or stops at.
 import server/scenarios { CommandResult, becomes_true, run_command, start_command }
 import ../main { with_tool }
-import ./helpers/commands { bad_input, consume, ids, refusal, settled }
+import ./helpers/commands { bad_input, consume, ids, refusal, settled, status }
 import ./helpers/input { delete, first_post, lines, post, unfollow }
+
+test "events can come from a file" with scenarios {
+  with_tool(() => {
+    scenarios.write_file("events.jsonl", lines(first_post))
+    expect run_command("run store events.jsonl") == settled(2)
+    expect ids("bob") == "p"
+  })
+}
 
 test "feeds can be read while the worker waits for more events, but it can't be run twice"
     with scenarios {
@@ -31,6 +39,15 @@ test "events that are sent again are skipped" with scenarios {
     consume(first_post + [unfollow("bob", "ann")])
     expect run_command("run store -", input: lines(first_post)) == settled_with_repeats(3, 2)
     expect ids("bob") == ""
+  })
+}
+
+test "a deletion that reuses a number is skipped as a repeat" with scenarios {
+  with_tool(() => {
+    consume(first_post)
+    expect run_command(each("run store", "run store --compact"), input: lines([delete("p")]))
+      == settled_with_repeats(2, 1)
+    expect ids("bob") == "p" and status() == `{"consumed":2,"unfinished":[]}`
   })
 }
 
