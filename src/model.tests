@@ -185,6 +185,11 @@ pub fn Timeline.add(edit self, step: Step) -> Action {
   action
 }
 
+// Returns the number of the event that made one of a timeline's posts.
+pub fn seq_in(id: Str) -> Int {
+  id.strip_prefix("p")?.to_int() else panic("it's a timeline's id")
+}
+
 fn Timeline.recent_id(self, name: Str) -> feeds.PostId {
   back = Int(Id.from_name(name) else panic("it's one of the few ids"))
   @posts.get(@posts.size - 1 - back)?.id else "unknown"

@@ -2,7 +2,7 @@ import bytes
 import random
 import system { FakeDisk }
 import ./feeds { Feed, Post, Write, shared_shard }
-import ./model { Person, Step, Timeline }
+import ./model { Person, Step, Timeline, seq_in }
 import ./pages { Cursor, Page }
 import ./store { Loaded, View }
 
@@ -194,12 +194,10 @@ fn Rig.held_back(self, person: Person) -> List<Text> {
   view.posts[..count].map(post => "{post.id}")
 }
 
-fn number_in(id: Str) -> Int { id[1..].to_int() else panic("it's a timeline's id") }
-
 // True if a link, or a post from before this one, has yet to be written somewhere.
 fn Rig.has_work_before(self, id: Str) -> Bool {
   @state.planner.backlog.count_by_item().any((item, _) => match item {
-    :post(other) => number_in(other) < number_in(id)
+    :post(other) => seq_in(other) < seq_in(id)
     :link(_) => true
   })
 }

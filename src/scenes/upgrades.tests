@@ -2,7 +2,7 @@
 import server/scenarios { run_command }
 import ../main { with_tool }
 import ./helpers/commands {
-  PagedPost, consume, consumed_count, expect_feeds_of, ids, page_of, refusal, settled,
+  consume, consumed_count, expect_feeds_of, ids, page_of, paged, refusal, settled,
 }
 import ./helpers/files { Loss, lose }
 import ./helpers/first_version { write_first_version_store, write_log, write_unsettled_journal }
@@ -42,8 +42,7 @@ test "a first run that the first version left with events but few shards carries
 test "a post in a store from the first version can be paged and expired" with scenarios {
   with_tool(() => {
     write_first_version_store()
-    expect page_of("bob", "--limit 1")
-      == [PagedPost { id: "p", cursor: "1970-01-01T00:00:01.000Z/2" }]
+    expect page_of("bob", "--limit 1") == [paged("p", 1, 2)]
     consume([expire(2, 0)], first: 3)
     expect ids("bob") == ""
   })

@@ -35,6 +35,15 @@ pub fn ids(reader: Str, options: Str = "") -> Text {
 
 pub data PagedPost { id: Text, cursor: Text }
 
+pub fn cursor_at(second: Int, seq: Int) -> Text { "{Moment.from_seconds(second)}/{seq}" }
+
+// This is below every post that a scene makes.
+pub const start_of_time = "1969-01-01T00:00:00Z/1"
+
+pub fn paged(id: Str, second: Int, seq: Int) -> PagedPost {
+  PagedPost { id, cursor: cursor_at(second, seq) }
+}
+
 pub fn page_of(reader: Str, options: Str) -> List<PagedPost> {
   printed_posts(reader, options).map(post => {
     PagedPost { id: post.at("id").text(), cursor: post.at("cursor").text() }

@@ -58,3 +58,18 @@ pub const second_half: List<Action> = [
   revise("q", "edited"),
   post("t", "bob", 1),
 ]
+
+// Bob follows Ann and Dee, and Cy just Ann. With a threshold of 2, only her first post is copied.
+// Dee's d2 is tied with Ann's a4.
+pub const two_authors: List<Action> = [
+  follow("bob", "ann"),
+  follow("bob", "dee"),
+  post("d1", "dee", 10, "Quiet"),
+  post("a1", "ann", 20, "Ancient"),
+  follow("cy", "ann"),
+  post("a2", "ann", 30, "Stale"),
+  post("a3", "ann", 40),
+  post("a4", "ann", 50),
+  post("d2", "dee", 50),
+  post("a5", "ann", 60),
+]
