@@ -23,6 +23,8 @@ test "wrong command lines are refused" with scenarios {
   with_tool(() => {
     expect run_command("feed store bob")
       == CommandResult { exit_code: 3, stderr: "fanout: there's no feed store at store\n" }
+    expect run_command("status nowhere")
+      == CommandResult { exit_code: 3, stderr: "fanout: there's no feed store at nowhere\n" }
     expect run_command("run store missing").stderr.ends_with("missing: no such file or folder\n")
     for arguments in ["", "run", "feed store", "run store --chunk 0", "run store --backfill -1"] {
       expect run_command(arguments).exit_code == 2

@@ -2,7 +2,7 @@
 import server/scenarios { CommandResult, becomes_true, run_command, start_command }
 import ../main { with_tool }
 import ./helpers/commands { bad_input, consume, ids, refusal, settled, status }
-import ./helpers/input { delete, first_post, lines, post, unfollow }
+import ./helpers/input { delete, first_post, follow, lines, post, unfollow }
 
 test "events can come from a file" with scenarios {
   with_tool(() => {
@@ -74,5 +74,28 @@ test "the worker settles what came before a bad or missing event, and goes no fu
 
     expect run_command("run store", input: lines([delete("p")], first: 3) + later).exit_code == 0
     expect ids("bob") == "q"
+  })
+}
+
+test "a post may have a leap second, half of a surrogate pair in its text, and unknown fields"
+    with scenarios {
+  with_tool(() => {
+    input = lines([follow("bob", "ann")])
+      + `{"seq":2,"type":"post","id":"p","author":"ann","at":"2027-06-30T23:59:60Z",`
+      + `"text":"Half \ud83d","likes":3}`
+    expect run_command("run store", input: input) == settled(2)
+    expect run_command("feed store bob") == CommandResult {
+      stdout: `{"id":"p","author":"ann","at":"2027-07-01T00:00:00.000Z",`
+        + "\"text\":\"Half \u{FFFD}\"}\n",
+    }
+  })
+}
+
+test "half of a surrogate pair in a name stops the intake" with scenarios {
+  with_tool(() => {
+    bad = `{"seq":3,"type":"follow","reader":"x\ud83d","author":"ann"}` + "\n"
+    expect run_command("run store", input: lines(first_post) + bad + lines([delete("p")], first: 4))
+      == bad_input(2, `line 3: "reader": has half of a surrogate pair`)
+    expect ids("bob") == "p"
   })
 }

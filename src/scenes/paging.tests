@@ -32,6 +32,7 @@ test "any reader can use a cursor, even that of a post which they don't have" wi
     expect ids("cy", "--before {d2}") == "a4 a3 a2 a1"
     expect ids("cy", "--after {d2}") == "a5"
     expect ids("cy", "--after {d2} --before {d2}") == ""
+    expect ids("cy", "--after {cursor_at(45, 1)} --before {cursor_at(25, 1)}") == ""
     expect ids("nobody", "--limit 1") == ""
   })
 }
