@@ -1,3 +1,10 @@
+import ./model { Person }
+
+// Other modules' tests use this. None stands for the shared lists.
+pub fn shard_of(reader: Person?) -> Shard {
+  if reader is some(person) { Feed.home(person.name).shard() } else { shared_shard }
+}
+
 fn post(id: PostId, second: Int, seq: Int) -> Post {
   Post { id, author: "ann", at: Moment.from_seconds(second), seq, text: "" }
 }

@@ -1,4 +1,4 @@
-import ./feeds { Contents, Feed, shard_count, shared_shard }
+import ./feeds { Contents, shard_count, shard_of }
 import ./model { Few, Model, Person, Step }
 
 // A planner, a store, and the chunks that are on their way from one to the other.
@@ -56,10 +56,6 @@ fn Rig.settle(edit self) {
 fn Rig.ids(self, reader: Person) -> Text { @store.view(reader.name).map(post => post.id).join(" ") }
 
 // None stands for the shared lists.
-fn shard_of(reader: Person?) -> Shard {
-  if reader is some(person) { Feed.home(person.name).shard() } else { shared_shard }
-}
-
 type Move =
   | consume(List<Step>)
   | begin(Person?, size: Few)

@@ -1,5 +1,5 @@
 // A Site that could never settle would meet all its claims, so this runs one to the end.
-import ./feeds { Feed, shard_count, shared_shard }
+import ./feeds { shard_count, shard_of }
 import ./model { Few, Model, Person, Step }
 
 // None stands for the shared lists.
@@ -11,10 +11,6 @@ type Move =
   | deliver(Person?, size: Few)
   | sync_journal
   | crash
-
-fn shard_of(reader: Person?) -> Shard {
-  if reader is some(person) { Feed.home(person.name).shard() } else { shared_shard }
-}
 
 fn Site.deliver(edit self, shard: Shard, size: Int) {
   @take_chunk(shard, size)
