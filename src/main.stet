@@ -17,6 +17,7 @@ import ./parts
 import ./planner { Planner }
 import ./progress
 import ./store
+import ./views { View }
 import ./worker
 
 // A whole shard is only ever read into memory while holding a permit, and there's just one.
@@ -114,13 +115,13 @@ fn no_store(folder: Path) -> error.Error {
 }
 
 // A reader only needs their own shards, so the other parts are looked at only to explain a failure.
-fn read_feed(folder: Path, reader: User) -> store.View {
-  store.read_feed(folder, reader) catch e {
+fn read_feed(folder: Path, reader: User) -> View {
+  views.read(folder, reader) catch e {
     if e.cause is not :missing { fail e }
     match parts.check(folder) catch _ { fail e } {
       :absent => fail no_store(folder)
-      :being_created => store.View {}
-      :whole => store.read_feed(folder, reader)  // The first run may have just created it.
+      :being_created => View {}
+      :whole => views.read(folder, reader)  // The first run may have just created it.
     }
   }
 }

@@ -5,9 +5,8 @@ import semaphore
 import tasks
 import server/wal
 import ./feeds {
-  Chunk, Contents, Feed, Horizon, Post, Shard, Tip, User, Write, chunk_text_size, shared_shard,
+  Chunk, Contents, Feed, Horizon, Shard, Tip, User, Write, chunk_text_size, shared_shard,
 }
-import ./horizons
 import ./logs
 
 const writes_per_checkpoint_record = 1000
@@ -88,50 +87,6 @@ fn compact(folder: Path, shard: Shard, checkpoint: wal.Checkpoint) -> Bool {
   true
 }
 
-// What a reader sees, and the nearer horizon of the shards that it came from. `is_overtaken` is
-// true if a compaction between their reads may have dropped the home shard's, which would hold back
-// posts that an earlier page has shown.
-pub data View { posts: List<Post> = [], horizon: Int? = none, is_overtaken: Bool = false }
-
-// This may be called while a worker is writing.
-pub fn read_feed(folder: Path, reader: User) -> View {
-  view = read_shards(folder, reader)
-  if view.is_overtaken { read_shards(folder, reader) } else { view }
-}
-
-fn read_shards(folder: Path, reader: User) -> View {
-  home = Feed.home(reader)
-  own = load(folder, home.shard(), feed => feed == home)
-  View.of(reader, own, lists => load(folder, shared_shard, feed => lists.has(feed)))
-}
-
-// `load_lists` is only called if the reader's own feed links to some.
-pub fn View.of(
-  reader: User,
-  take own: Loaded,
-  load_lists: fn(Set<Feed>) -> Loaded fails error.Error,
-) -> View {
-  shard = Feed.home(reader).shard()
-  lists = Set.of(own.contents.slots.filter_map((slot, _) => {
-    if slot.item is :link(author) { Feed.shared_list(author) } else { none }
-  }))
-
-  if lists.is_empty() {
-    return View { posts: own.contents.view(reader), horizon: horizons.of(shard, own.tip, []) }
-  }
-
-  shared = load_lists(lists)
-  for slot, content in shared.contents.slots { own.contents.slots[slot] = content }
-  of_home = horizons.of(shard, own.tip, shared.heard)
-  of_lists = horizons.of(shared_shard, shared.tip, own.heard)
-  earliest = shared.heard.first_where(horizon => horizon.shard == shard)
-  View {
-    posts: own.contents.view(reader),
-    horizon: [of_home, of_lists].filter_map(horizon => horizon).min(),
-    is_overtaken: earliest is some(heard) and heard.stamp.number > own.tip.stamp.number,
-  }
-}
-
 // What was read from a shard. `heard` has the horizons from all of its chunks.
 pub data Loaded { contents: Contents = Contents {}, tip: Tip = Tip {}, heard: List<Horizon> = [] }
 
@@ -141,6 +96,16 @@ pub fn Loaded.add(edit self, take chunk: Chunk, is_needed: fn(Feed) -> Bool) {
   for write in take chunk.writes {
     if is_needed(write.slot.feed) { @contents.apply(write) }
   }
+}
+
+// These may be called while a worker is writing.
+pub fn load_home(folder: Path, reader: User) -> Loaded {
+  home = Feed.home(reader)
+  load(folder, home.shard(), feed => feed == home)
+}
+
+pub fn load_lists(folder: Path, lists: Set<Feed>) -> Loaded {
+  load(folder, shared_shard, feed => lists.has(feed))
 }
 
 pub fn load_whole(folder: Path, shard: Shard) -> Loaded { load(folder, shard, _ => true) }

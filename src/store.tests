@@ -1,6 +1,7 @@
 import system { FakeDisk }
 import tasks
-import ./feeds { Slot, Window }
+import ./feeds { Post, Slot, Window }
+import ./views
 
 with Fs, Disk, FileInfo, FileControl = FakeDisk.new(), Compactions = semaphore.Semaphore.new(1)
 
@@ -30,7 +31,7 @@ fn store_all(writes: [Write]) {
 }
 
 fn ids(reader: User) -> Text {
-  read_feed(folder, reader).posts.map(post => post.id).join(" ")
+  views.read(folder, reader).posts.map(post => post.id).join(" ")
 }
 
 test "a feed has its own copies and the shared posts in its window, in order of time" {
@@ -63,7 +64,7 @@ test "compacting a shard as it's written keeps every post, and erases deleted te
     _ = tasks.sleep(1s)
   })
 
-  expect read_feed(folder, "bob").posts.size == 3000
+  expect views.read(folder, "bob").posts.size == 3000
   expect not Fs.files.any((_, contents) => contents.contains("a secret"))
 }
 
@@ -82,7 +83,7 @@ test "a shard with a record that can't be read gives no feed, and isn't compacte
     )
   }
 
-  expect read_feed(folder, "bob") fails error.Error { cause: :damaged, .. }
+  expect views.read(folder, "bob") fails error.Error { cause: :damaged, .. }
 }
 
 test "a feed that's read while its shard is written and compacted has every stored post" {

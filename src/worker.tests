@@ -4,7 +4,8 @@ import system { FakeDisk }
 import ./feeds { Feed, Post, Write, shared_shard }
 import ./model { Person, Step, Timeline, seq_in }
 import ./pages { Cursor, Page }
-import ./store { Loaded, View }
+import ./store { Loaded }
+import ./views { View }
 
 with Fs, Disk, FileInfo, FileControl = FakeDisk.new()
 
@@ -37,7 +38,7 @@ test "events wait while the backlog is full, and a drain leaves them for the nex
   second = run_with_small_backlog()
   expect second
     == Summary { consumed: 51, unfinished: 0, repeats: first.consumed, input_problem: none }
-  expect store.read_feed("store", "bob").posts.size == 50
+  expect views.read("store", "bob").posts.size == 50
 }
 
 test "a run waits for a compaction that's due or was asked for, but only until it's drained" {
