@@ -78,10 +78,13 @@ pub data Chunk { writes: List<Write>, stamp: Stamp = Stamp {}, horizons: List<Ho
 
 pub Chunk is Bytes { is_saved = true }
 
-// What a shard's latest chunk says, apart from its writes.
-pub data Tip { stamp: Stamp = Stamp {}, horizons: List<Horizon> = [] }
+// A shard's latest chunk, without its writes.
+pub type Tip = Chunk where it.writes.is_empty()
 
-pub fn Chunk.tip(self) -> Tip { Tip { stamp: @stamp, horizons: @horizons } }
+// This stands for the tip of a shard that has no chunks.
+pub const empty_tip: Tip = Chunk { writes: [] }
+
+pub fn Chunk.tip(self) -> Tip { Chunk { ..self, writes: [] } }
 
 // What some or all of the feed store holds.
 pub data Contents { slots: Map<Slot, Content> = Map() }

@@ -5,7 +5,7 @@ import semaphore
 import tasks
 import server/wal
 import ./feeds {
-  Chunk, Contents, Feed, Horizon, Shard, Tip, User, Write, chunk_text_size, shared_shard,
+  Chunk, Contents, Feed, Horizon, Shard, Tip, User, Write, chunk_text_size, empty_tip, shared_shard,
 }
 import ./logs
 
@@ -24,7 +24,7 @@ pub data OpenShard { log: wal.Writer, tip: Tip }
 
 pub fn open(folder: Path, shard: Shard) -> OpenShard {
   // Decoding every record would slow the start of each run.
-  var latest = bytes.encode(Chunk { writes: [] })
+  var latest = bytes.encode<Chunk>(empty_tip)
   log = logs.open(folder, log_name(shard), record => {
     latest.clear()
     latest.extend(record)
@@ -69,8 +69,8 @@ fn compact(folder: Path, shard: Shard, checkpoint: wal.Checkpoint) -> Bool {
     return false
   }
 
-  var chunk = Chunk { writes: [], stamp: loaded.tip.stamp, horizons: loaded.tip.horizons }
-  var text_size = 0
+  // Every record carries the tip, since whichever is last has to.
+  var chunk: Chunk = loaded.tip, text_size = 0
   for slot, content in loaded.contents.slots {
     write = Write { slot, content }
     text_size += write.text_size()
@@ -88,7 +88,11 @@ fn compact(folder: Path, shard: Shard, checkpoint: wal.Checkpoint) -> Bool {
 }
 
 // What was read from a shard. `heard` has the horizons from all of its chunks.
-pub data Loaded { contents: Contents = Contents {}, tip: Tip = Tip {}, heard: List<Horizon> = [] }
+pub data Loaded {
+  contents: Contents = Contents {},
+  tip: Tip = empty_tip,
+  heard: List<Horizon> = [],
+}
 
 pub fn Loaded.add(edit self, take chunk: Chunk, is_needed: fn(Feed) -> Bool) {
   @tip = chunk.tip()

@@ -1,7 +1,7 @@
 import bytes
 import random
 import system { FakeDisk }
-import ./feeds { Feed, Post, Write, shared_shard }
+import ./feeds { Feed, Post, Write, empty_tip, shared_shard }
 import ./model { Person, Step, Timeline, seq_in }
 import ./pages { Cursor, Page }
 import ./store { Loaded }
@@ -85,7 +85,7 @@ data Reader {
 // The worker's state and the store, with each thing that can happen to them as a step of its own.
 type Rig {
   timeline: Timeline = Timeline.new(1),
-  state: State = State.new(Planner.new(), List.filled(shard_count, Tip {})),
+  state: State = State.new(Planner.new(), List.filled(shard_count, empty_tip)),
   journaled: Planner = Planner.new(),
   logs: List<List<Chunk>> = List.filled(shard_count, []),
   under_way: Map<Int, Chunk> = Map(),
@@ -107,7 +107,7 @@ fn Rig.load(self, shard: Shard, is_needed: fn(Feed) -> Bool) -> Loaded {
   loaded
 }
 
-fn Rig.tip(self, shard: Shard) -> Tip { @logs[shard].last()?.tip() else Tip {} }
+fn Rig.tip(self, shard: Shard) -> Tip { @logs[shard].last()?.tip() else empty_tip }
 
 // Takes, stores or confirms a chunk. Returns false if the shard has nothing to do.
 fn Rig.advance(edit self, shard: Shard, size: Int) -> Bool {
@@ -149,7 +149,7 @@ fn Rig.restart(edit self) {
 fn Rig.compact(edit self, shard: Shard) {
   Loaded { contents, tip, .. } = @load(shard, _ => true)
   writes = contents.slots.map((slot, content) => Write { slot, content })
-  @logs[shard] = [Chunk { writes, stamp: tip.stamp, horizons: tip.horizons }]
+  @logs[shard] = [Chunk { ..tip, writes }]
 }
 
 fn Rig.load_home(self, person: Person) -> Loaded {
