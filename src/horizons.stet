@@ -7,10 +7,11 @@
 //
 // Each chunk gives its shard's horizon. An idle shard's would soon be out of date, so a chunk also
 // gives those of the shards that are read along with it, and nothing else has to be written.
+//
+// The worker keeps the horizons here, views.stet finds a reader's, and pages.stet holds posts back.
 import sorted
-import ./community { Community }
 import ./events { Event }
-import ./feeds { Horizon, Item, Shard, Slot, Stamp, Tip, Write, shard_count, shared_shard }
+import ./feeds { Horizon, Item, PostId, Shard, Slot, Stamp, Tip, Write, shard_count, shared_shard }
 import ./planner { Planner }
 
 // Returns a shard's horizon, given its latest chunk and what other shards' chunks have said. It's
@@ -41,18 +42,29 @@ fn rank(seq: Int, item: Item) -> Rank {
   }
 }
 
+// Until a chunk is stored, a page may still find the one before it, which has this stamp. Its
+// horizon can't get past `at_most`, the earliest post that was waiting when the new chunk was
+// taken.
+data Fallback { stamp: Stamp, at_most: Int }
+
 // The new posts and links that one shard is waiting for.
 type Ledger {
-  stamp: Stamp,  // This is that of the latest chunk, stored or not.
-  // While a chunk is under way, this has the stamp before it, and the furthest that the horizon can
-  // get without it.
-  fallback: (Stamp, Int)? = none,
+  stamp: Stamp,                // This is that of the latest chunk, stored or not.
+  fallback: Fallback? = none,  // There's one while a chunk is under way.
   awaited: Map<Item, Awaited> = Map(),
   order: sorted.SortedMap<Rank, Item> = sorted.SortedMap.new(),
   links: Set<Slot> = Set(),  // Of a link's slots, only these count. The others are unfollows.
 }
 
 fn Ledger.horizon(self, consumed: Int) -> Int { @order.first()?.key.0 else (consumed + 1) }
+
+// Returns the shard's horizon for each chunk that a page may find to be its latest, oldest first.
+fn Ledger.report(self, shard: Shard, consumed: Int) -> List<Horizon> {
+  seq = @horizon(consumed)
+  latest = Horizon { shard, stamp: @stamp, seq }
+  fallback = @fallback else return [latest]
+  [Horizon { shard, stamp: fallback.stamp, seq: min(seq, fallback.at_most) }, latest]
+}
 
 fn Ledger.add(edit self, slot: Slot, since: Int?) {
   if slot.item is :link(_) and not @links.add(slot) { return }
@@ -84,6 +96,19 @@ fn Ledger.remove(edit self, slot: Slot) {
 
 fn Ledger.forget(edit self, item: Item) {
   if @awaited.swap_remove(item)?.since is some(seq) { _ = @order.remove(rank(seq, item)) }
+}
+
+// The chunk's slots no longer count as waiting, since a page that finds its stamp finds them too.
+fn Ledger.begin_chunk(edit self, stamp: Stamp, writes: [Write]) {
+  at_most = if @awaited.is_empty() { Int.max_value() } else { @horizon(stamp.consumed) }
+  @fallback = Fallback { stamp: @stamp, at_most }
+  @stamp = stamp
+  for write in writes { @remove(write.slot) }
+}
+
+// Moves the horizon past posts that were deleted on their way, since nobody need wait for those.
+fn Ledger.skip_deleted(edit self, deleted: Set<PostId>) {
+  while @order.first()?.value is some(:post(id)) and deleted.has(id) { @forget(:post(id)) }
 }
 
 // The horizon of every shard, as a run goes on. It isn't saved, since the next run can work it out.
@@ -143,37 +168,35 @@ pub fn Horizons.awaits_link(self, slot: Slot) -> Bool {
   slot.item is :link(_) and @ledgers[slot.feed.shard()].links.has(slot)
 }
 
-// Notes that a chunk is under way, and returns the horizons to store with it.
+// Notes that a chunk is under way.
 pub fn Horizons.begin_chunk(
   edit self,
   shard: Shard,
   stamp: Stamp,
   writes: [Write],
-  community: Community,
-) -> List<Horizon> {
+  deleted: Set<PostId>,
+) {
   edit ledger = @ledgers[shard]
-  limit = if ledger.awaited.is_empty() { Int.max_value() } else { ledger.horizon(stamp.consumed) }
-  ledger.fallback = (ledger.stamp, limit)
-  ledger.stamp = stamp
-  for write in writes { ledger.remove(write.slot) }
+  ledger.begin_chunk(stamp, writes)
+  ledger.skip_deleted(deleted)
+}
 
-  // Nobody need wait for a post that has been deleted on its way.
-  while ledger.order.first()?.value is some(:post(id)) and community.deleted.has(id) {
-    ledger.forget(:post(id))
-  }
-
-  var horizons: List<Horizon> = [Horizon { shard, stamp, seq: ledger.horizon(stamp.consumed) }]
+// Returns the horizons to store with the chunk that the shard has just begun: its own, and those of
+// the shards that are read along with it.
+pub fn Horizons.for_chunk(self, shard: Shard) -> List<Horizon> {
+  stamp = @ledgers[shard].stamp
+  own = Horizon { shard, stamp, seq: @ledgers[shard].horizon(stamp.consumed) }
+  var horizons: List<Horizon> = [own]
   for other, theirs in @ledgers {
-    if (other == shared_shard) == (shard == shared_shard) { continue }
-    seq = theirs.horizon(stamp.consumed)
-    if theirs.fallback is some((earlier, at_most)) {
-      horizons.push(Horizon { shard: other, stamp: earlier, seq: min(seq, at_most) })
-    }
-
-    horizons.push(Horizon { shard: other, stamp: theirs.stamp, seq })
+    if are_read_together(shard, other) { horizons.append(theirs.report(other, stamp.consumed)) }
   }
 
   horizons
+}
+
+// A feed is read from one home shard and the shared lists, and never from two home shards.
+fn are_read_together(one: Shard, other: Shard) -> Bool {
+  one != other and (one == shared_shard or other == shared_shard)
 }
 
 // Notes that the chunk has been stored, and which of its writes have to be made again.

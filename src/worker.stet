@@ -123,8 +123,8 @@ fn State.next_task(edit self, shard: Shard, chunk_size: Int, number: Int) -> Wri
   writes = @planner.next_chunk(shard, chunk_size)
   if writes.is_empty() { return none }
   stamp = Stamp { number, consumed: @consumed() }
-  horizons = @horizons.begin_chunk(shard, stamp, writes, @planner.community)
-  :write(Chunk { writes, stamp, horizons })
+  @horizons.begin_chunk(shard, stamp, writes, @planner.community.deleted)
+  :write(Chunk { writes, stamp, horizons: @horizons.for_chunk(shard) })
 }
 
 // Returns the slots that the chunk has settled.
