@@ -84,7 +84,7 @@ pub type Tip = Chunk where it.writes.is_empty()
 // This stands for the tip of a shard that has no chunks.
 pub const empty_tip: Tip = Chunk { writes: [] }
 
-pub fn Chunk.tip(self) -> Tip { Chunk { ..self, writes: [] } }
+pub fn Chunk.tip(self) -> Tip { Chunk { writes: [], stamp: @stamp, horizons: @horizons } }
 
 // What some or all of the feed store holds.
 pub data Contents { slots: Map<Slot, Content> = Map() }
