@@ -1,14 +1,11 @@
 #!/usr/bin/env python3
 """Runs the built program on a busy site, reading feeds meanwhile, and stopping it on the way."""
-import json
-import os
 import random
 import signal
-import subprocess
-import time
 
-PROGRAM = os.environ["PROGRAM"]
-RUN = [PROGRAM, "run", "store", "events", "--popular", "3000", "--backfill", "3"]
+from harness import Store, date, ids, send, stop
+
+OPTIONS = ["--popular", "3000", "--backfill", "3"]
 READERS, AUTHORS, EVENTS = 20_000, 50, 60_000
 WATCHED = [f"r{n}" for n in range(0, READERS, 500)]
 
@@ -26,7 +23,7 @@ def make_events():
         event = {"seq": seq, "type": kind}
         if kind == "post":
             posts += 1
-            at = time.strftime("%Y-%m-%dT%H:%M:%S.000Z", time.gmtime(seq + rng.randrange(2000)))
+            at = date(seq + rng.randrange(2000))
             event.update(id=f"p{posts}", author=author, at=at, text="new " * 30)
         elif kind in ("edit", "delete"):
             event.update(id=f"p{posts - rng.randrange(20)}", text=f"edit {seq}")
@@ -38,8 +35,8 @@ def make_events():
 def expected_feed(events, reader):
     posts, follows, blocked = {}, {}, set()
 
-    def newest_first(ids):
-        found = [posts[id] for id in ids if id in posts]
+    def newest_first(wanted):
+        found = [posts[id] for id in wanted if id in posts]
         return sorted(found, key=lambda post: (post["at"], post["seq"]), reverse=True)
 
     for event in events:
@@ -64,41 +61,34 @@ def expected_feed(events, reader):
         elif kind == "unblock":
             blocked.discard(author)
 
-    shown = newest_first(id for ids in follows.values() for id in ids)
+    shown = newest_first(id for brought in follows.values() for id in brought)
     return [{key: post[key] for key in ("id", "author", "at", "text")} for post in shown]
 
 
-def ask(*arguments):
-    printed = subprocess.run([PROGRAM, *arguments], check=True, stdout=subprocess.PIPE).stdout
-    return [json.loads(line) for line in printed.splitlines()]
-
-
-def stop_midway(lines, how):
+def stop_midway(store, lines, how):
     """Sends a worker these lines through a pipe, and the signal while it's still busy with them."""
-    with subprocess.Popen(RUN[:3] + RUN[4:], stdin=subprocess.PIPE, text=True) as worker:
+    with store.start(*OPTIONS) as worker:
         for start in range(0, len(lines), 5000):
-            ids = [post["id"] for post in ask("feed", "store", WATCHED[0])]
-            assert len(ids) == len(set(ids))
-            worker.stdin.writelines(lines[start : start + 5000])
-            worker.stdin.flush()
-        worker.send_signal(how)
-        assert worker.wait(timeout=60) == -how
+            shown = ids(store.feed(WATCHED[0]))
+            assert len(shown) == len(set(shown))
+            send(worker, lines[start : start + 5000])
+        stop(worker, how)
 
 
 def main():
-    events = list(make_events())
-    lines = [json.dumps(event) + "\n" for event in events]
-    with open("events", "w") as file:
-        file.writelines(lines)
+    store, events = Store("store"), list(make_events())
+    store.run([])
+    saved = store.save(events)
+    with open(saved) as file:
+        lines = file.readlines()
 
-    subprocess.run(RUN[:3], stdin=subprocess.DEVNULL, check=True)
     for count, how in [(20_000, signal.SIGTERM), (35_000, signal.SIGKILL), (50_000, signal.SIGTERM)]:
-        stop_midway(lines[:count], how)
-    subprocess.run(RUN, check=True)
+        stop_midway(store, lines[:count], how)
+    store.run_file(saved, *OPTIONS)
 
-    assert ask("status", "store") == [{"consumed": EVENTS, "unfinished": []}]
+    assert store.status() == {"consumed": EVENTS, "unfinished": []}
     for reader in WATCHED:
-        assert ask("feed", "store", reader) == expected_feed(events, reader), reader
+        assert store.feed(reader) == expected_feed(events, reader), reader
 
 
 main()

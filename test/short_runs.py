@@ -3,59 +3,19 @@
 
 This depends on what's still under way when a run ends, which a simulated disk doesn't show.
 """
-import json
-import os
-import pathlib
 import random
-import subprocess
 
-PROGRAM = os.environ["PROGRAM"]
-MB = 1 << 20
-
-
-class Store:
-    def __init__(self, name):
-        self.folder, self.seq = pathlib.Path(name), 0
-
-    def run(self, events, *options):
-        lines = ""
-        for event in events:
-            self.seq += 1
-            lines += json.dumps({"seq": self.seq, **event}) + "\n"
-        path = self.folder.with_suffix(".jsonl")
-        path.write_text(lines)
-        subprocess.run([PROGRAM, "run", self.folder, path, *options], check=True)
-
-    def files_with(self, text):
-        return [file for file in self.folder.glob("*/*") if text.encode() in file.read_bytes()]
-
-    def log_sizes(self):
-        return {
-            log.name: sum(file.stat().st_size for file in log.iterdir())
-            for log in self.folder.iterdir()
-        }
-
-
-def follow(reader):
-    return {"type": "follow", "reader": reader, "author": "ann"}
-
-
-def post(id, text):
-    return {"type": "post", "id": id, "author": "ann", "at": "2027-01-06T10:00:00Z", "text": text}
-
-
-def delete(id):
-    return {"type": "delete", "id": id}
+from harness import MB, Store, delete, edit, follow, post, unfollow
 
 
 def deleted_text_goes_as_the_logs_grow():
     store = Store("erasing")
-    store.run([follow("bob"), post("first", "a secret")])
+    store.run([follow("bob"), post("first", text="a secret")])
     store.run([delete("first")])
     for n in range(12):
-        store.run([post(f"p{n}", "x" * MB)])
+        store.run([post(f"p{n}", text="x" * MB)])
         store.run([delete(f"p{n}")])
-    assert not store.files_with("a secret"), store.files_with("a secret")
+    assert not store.parts_with("a secret"), store.parts_with("a secret")
 
 
 def no_log_outgrows_what_it_holds(seed):
@@ -68,14 +28,14 @@ def no_log_outgrows_what_it_holds(seed):
             text, reader = "x" * rng.randrange(MB), rng.choice(["bob", "cy"])
             kind = rng.choice(["replace", "edit", "refollow"])
             if kind == "replace":
-                events += [delete(f"p{live}"), post(f"p{live + 1}", text)]
+                events += [delete(f"p{live}"), post(f"p{live + 1}", text=text)]
                 live += 1
             elif kind == "edit":
-                events.append({"type": "edit", "id": f"p{live}", "text": text})
+                events.append(edit(f"p{live}", text))
             else:
-                events += [{**follow(reader), "type": "unfollow"}, follow(reader)]
+                events += [unfollow(reader), follow(reader)]
         store.run(events, "--popular", popular_at)
-        too_large = {log: size for log, size in store.log_sizes().items() if size > 7 * MB}
+        too_large = {part: store.size(part) for part in store.parts() if store.size(part) > 7 * MB}
         assert not too_large, f"seed {seed}, after event {store.seq}: {too_large}"
 
 
