@@ -299,12 +299,12 @@ pub fn Author.delete(edit self, id: PostId) -> List<Slot> {
   claim every feed: Feed { @wanted(Slot { feed, item: :post(id) }) is none }
 
   stale = @slots_of_post(id)
-  @forget(id)
+  @delete_without_listing(id)
   stale
 }
 
-// Deletes a post whose slots the caller has already noted.
-pub fn Author.forget(edit self, id: PostId) {
+// This is `delete` for a caller that has already noted the post's slots, as an expiry has.
+pub fn Author.delete_without_listing(edit self, id: PostId) {
   claim changes_only_post(id, old self, self)
   claim not @posts.has(id)
   claim every slot: Slot {

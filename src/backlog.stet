@@ -149,8 +149,8 @@ pub fn Backlog.add_all(edit self, slots: [Slot]) {
   for slot in slots { @add(slot) }
 }
 
-// Like `add_all`, but returns the slots that weren't already listed.
-pub fn Backlog.add_new(edit self, take slots: List<Slot>) -> List<Slot> {
+// Adds every slot, as `add_all` does, and returns those that weren't already listed.
+pub fn Backlog.add_all_returning_new(edit self, take slots: List<Slot>) -> List<Slot> {
   claim every slot: Slot {
     @has(slot) == ((old self).has(slot) or (old slots).has(slot))
   }

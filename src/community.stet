@@ -286,6 +286,7 @@ fn Community.revise(edit self, id: PostId, text: Str) -> List<Slot> {
   @authors[name].revise(id, text)
 }
 
+// Deletes the post, and lists the slots that it leaves stale.
 fn Community.delete(edit self, id: PostId) -> List<Slot> {
   @deleted.add(id)
   name = @author_of.swap_remove(id) else return []
@@ -299,7 +300,7 @@ fn Community.delete(edit self, id: PostId) -> List<Slot> {
 
 fn Community.expire(edit self, before: Moment, keep: Count) -> Stale {
   (ids, stale) = @expiring(before, keep)
-  @forget_all(ids)
+  @delete_all_without_listing(ids)
   stale
 }
 
@@ -358,19 +359,20 @@ spec fn lacks_only(ids: [PostId], before: Community, after: Community) -> Bool {
     }
 }
 
-fn Community.forget_all(edit self, ids: [PostId]) {
+fn Community.delete_all_without_listing(edit self, ids: [PostId]) {
   claim lacks_only(ids, old self, self)
 
   for at, id in ids {
     invariant lacks_only(ids[..at], old self, self)
 
-    @forget(id)
+    @delete_without_listing(id)
   }
 }
 
-fn Community.forget(edit self, id: PostId) {
+// An expiry's slots are too many to list, so it notes them in a sweep before it calls this.
+fn Community.delete_without_listing(edit self, id: PostId) {
   claim lacks_only([id], old self, self)
 
-  if @author_of.swap_remove(id) is some(name) { @authors[name].forget(id) }
+  if @author_of.swap_remove(id) is some(name) { @authors[name].delete_without_listing(id) }
   @deleted.add(id)
 }

@@ -44,7 +44,7 @@ pub fn Planner.consume(edit self, event: Event, policy: Policy) -> ignorable Lis
 
   if event.action.actor() is some(user) { @backlog.note_activity(user, event.seq) }
   stale = @community.apply(event, policy)
-  added = @backlog.add_new(take stale.slots)
+  added = @backlog.add_all_returning_new(take stale.slots)
   @backlog.add_sweep(take stale.sweep)
   added
 }
