@@ -12,7 +12,8 @@
 import sorted
 import ./events { Count }
 import ./feeds { Content, Feed, Item, Position, Post, PostId, Slot, User, Window }
-import ./sweeps { Stale, Sweep }
+import ./stale { Stale }
+import ./sweeps { Sweep }
 
 pub type Author {
   pub readonly name: User,

@@ -3,7 +3,7 @@ import bytes { Bytes }
 import ./authors { Author }
 import ./events { Action, Count, Event, NewPost, Pair }
 import ./feeds { Content, Contents, Post, PostId, Slot, User }
-import ./sweeps { Stale }
+import ./stale { Stale }
 
 pub data Policy {
   popular_at: Int,  // An author with this many followers posts to a shared list.

@@ -1,45 +1,42 @@
-// The slots that an event makes stale.
+// The copies that an expiry removes, which can be far too many to list.
 //
-// An expiry can make far too many to list. A Sweep keeps them as the posts that expired and the
-// follows that brought those in, and lists the slots of one feed at a time.
+// A Sweep keeps them as the posts that expired and each feed's portions of those, and lists the
+// slots of one feed at a time.
 import bytes { Bytes }
 import ./batches { Batch }
 import ./feeds { Feed, Item, Position, PostId, Slot, User, Window }
 
-pub data Stale { slots: List<Slot> = [], sweep: Sweep = Sweep.new() }
+// A feed's part of one batch. It has a copy of each post there that the window covers.
+data Portion { batch: Size, window: Window }
 
-pub spec fn Stale.has(self, slot: Slot) -> Bool { @slots.has(slot) or @sweep.has(slot) }
-
-// A feed has a copy of each post in this batch that the window covers.
-data Share { batch: Size, window: Window }
-
-// A feed may have a great many shares, so `batches_of` leads to the few that could have a post.
+// A feed may have a great many portions, so `batches_of` leads to the few that could have a post.
 pub type Sweep {
   batches: List<Batch> = [],
-  shares: Map<Feed, List<Share>> = Map(),
+  shares: Map<Feed, List<Portion>> = Map(),  // This is the name that stores have saved them under.
   batches_of: Map<PostId, List<Int>> = Map(),
 }
-  claim every _, shares in @shares { are_in_order(shares, @batches.size) }
+  claim every _, portions in @shares { are_in_order(portions, @batches.size) }
   claim every at, batch in @batches {
     every id, _ in batch.posts { @batches_of.get(id) is some(places) and places.has(at) }
   }
 
-// True if the shares are of different batches among the first `count`, in order.
-spec fn are_in_order(shares: [Share], count: Int) -> Bool {
-  every later in 0..shares.size {
-    shares[later].batch < count and every at in 0..later { shares[at].batch < shares[later].batch }
+// True if the portions are of different batches among the first `count`, in order.
+spec fn are_in_order(portions: [Portion], count: Int) -> Bool {
+  every later in 0..portions.size {
+    portions[later].batch < count
+      and every at in 0..later { portions[at].batch < portions[later].batch }
   }
 }
 
-fn check_order(shares: [Share], count: Int) -> Bool {
-  claim result == are_in_order(shares, count)
+fn check_order(portions: [Portion], count: Int) -> Bool {
+  claim result == are_in_order(portions, count)
 
-  every at in 0..shares.size {
-    shares[at].batch < count and (at == 0 or shares[at - 1].batch < shares[at].batch)
+  every at in 0..portions.size {
+    portions[at].batch < count and (at == 0 or portions[at - 1].batch < portions[at].batch)
   }
 }
 
-pub data SavedSweep { batches: List<Batch> = [], shares: Map<Feed, List<Share>> = Map() }
+pub data SavedSweep { batches: List<Batch> = [], shares: Map<Feed, List<Portion>> = Map() }
 
 pub Sweep is Bytes
 
@@ -47,12 +44,12 @@ pub Sweep is StandIn {
   fn stand_in(self) -> SavedSweep { SavedSweep { batches: @batches, shares: @shares } }
 
   fn from_stand_in(take saved: SavedSweep) -> Sweep? {
-    SavedSweep { batches, shares } = take saved
-    if not shares.all((_, theirs) => check_order(theirs, batches.size)) { return none }
+    SavedSweep { batches, shares: portions } = take saved
+    if not portions.all((_, theirs) => check_order(theirs, batches.size)) { return none }
 
     var batches_of = Map<PostId, List<Int>>()
     for at, batch in batches { note_batch(edit batches_of, batch, at) }
-    Sweep { batches, shares, batches_of }
+    Sweep { batches, shares: portions, batches_of }
   }
 }
 
@@ -81,23 +78,24 @@ pub fn Sweep.is_empty(self) -> Bool { @shares.is_empty() }
 pub fn Sweep.feeds(self) -> List<Feed> { @shares.keys() }
 
 pub spec fn Sweep.has(self, slot: Slot) -> Bool {
-  @shares.get(slot.feed) is some(shares) and shares.any(share => covers(@batches, share, slot.item))
+  @shares.get(slot.feed) is some(portions)
+    and portions.any(portion => covers(@batches, portion, slot.item))
 }
 
-fn covers(batches: [Batch], share: Share, item: Item) -> Bool {
-  batches.get(share.batch) is some(batch) and batch.covers(share.window, item)
+fn covers(batches: [Batch], portion: Portion, item: Item) -> Bool {
+  batches.get(portion.batch) is some(batch) and batch.covers(portion.window, item)
 }
 
-// This is `has`, without looking at each of the feed's shares.
+// This is `has`, without looking at each of the feed's portions.
 pub fn Sweep.contains(self, slot: Slot) -> Bool {
   claim result == @has(slot)
 
   :post(id) = slot.item else return false
   places = @batches_of.get(id) else return false
-  shares = @shares.get(slot.feed) else return false
+  portions = @shares.get(slot.feed) else return false
   for place in places {
-    at = shares.partition_point(share => share.batch < place)
-    if shares.get(at) is some(share) and covers(@batches, share, slot.item) { return true }
+    at = portions.partition_point(portion => portion.batch < place)
+    if portions.get(at) is some(portion) and covers(@batches, portion, slot.item) { return true }
   }
 
   false
@@ -119,24 +117,24 @@ pub fn Sweep.add(edit self, take posts: Map<PostId, Position>, followers: Map<Us
   (batch, at) = (Batch.new(posts), @batches.size)
   note_batch(edit @batches_of, batch, at)
   for reader, window in followers {
-    invariant every feed, shares in @shares {
+    invariant every feed, portions in @shares {
       is_done = feed is :home(owner) and followers.has(owner) and not _rest.has(owner)
-      are_in_order(shares, if is_done { at + 1 } else { at })
+      are_in_order(portions, if is_done { at + 1 } else { at })
     }
 
     invariant every feed, earlier in old @shares {
-      @shares.get(feed) is some(shares) and every share in earlier { shares.has(share) }
+      @shares.get(feed) is some(portions) and every portion in earlier { portions.has(portion) }
     }
 
     invariant every other, theirs in followers {
       if batch.covers_any(theirs) and not _rest.has(other) {
-        @shares.get(:home(other)) is some(shares)
-          and shares.has(Share { batch: at, window: theirs })
+        @shares.get(:home(other)) is some(portions)
+          and portions.has(Portion { batch: at, window: theirs })
       }
     }
 
     if batch.covers_any(window) {
-      @shares.get_or_insert(:home(reader), []).push(Share { batch: at, window })
+      @shares.get_or_insert(:home(reader), []).push(Portion { batch: at, window })
     }
   }
 
@@ -151,15 +149,15 @@ pub fn Sweep.items(self, feed: Feed, count: Int = Int.max_value()) -> List<Item>
   }
 
   var items = List<Item>()
-  shares = @shares.get(feed) else return items
-  for at, share in shares {
+  portions = @shares.get(feed) else return items
+  for at, portion in portions {
     invariant every item: Item {
       every done in 0..at {
-        if covers(@batches, shares[done], item) { items.has(item) }
+        if covers(@batches, portions[done], item) { items.has(item) }
       }
     }
 
-    @batches[share.batch].push_covered(share.window, count, edit items)
+    @batches[portion.batch].push_covered(portion.window, count, edit items)
     if items.size >= count { return items }
   }
 
