@@ -182,7 +182,12 @@ pub fn Author.wanted(self, slot: Slot) -> Content? {
 }
 
 fn Author.copies_to_follower(self, reader: User, post: Post) -> Bool {
-  @followers.get(reader) is some(window) and window.covers(post) and not @shared_posts.has(post.id)
+  @followers.get(reader) is some(window) and @copies_through(window, post)
+}
+
+// True if a follow with this window gets a copy of the post, and not just a link to it.
+fn Author.copies_through(self, window: Window, post: Post) -> Bool {
+  window.covers(post) and not @shared_posts.has(post.id)
 }
 
 // True if the post mentions the reader, and they haven't had its author blocked since it was made.
@@ -556,12 +561,12 @@ fn Author.slots_of_follower(self, reader: User) -> List<Slot> {
   var slots = List<Slot>()
   for id, post in @posts {
     invariant every other_id, other in @posts {
-      if window.covers(other) and not @shared_posts.has(other_id) and not _rest.has(other_id) {
+      if @copies_through(window, other) and not _rest.has(other_id) {
         slots.has(copy_slot(reader, other_id))
       }
     }
 
-    if window.covers(post) and not @shared_posts.has(id) { slots.push(copy_slot(reader, id)) }
+    if @copies_through(window, post) { slots.push(copy_slot(reader, id)) }
   }
 
   if @has_shared_list { slots.push(link_slot(reader, @name)) }
