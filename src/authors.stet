@@ -384,22 +384,16 @@ fn Author.note_mentions(self, id: PostId, edit sweep: Sweep) {
 
   readers = @mentions.get(id) else return
   post = @posts[id]
-  var windows = Map<User, Window>()
+  var only_mentioned = List<User>()
   for reader in readers {
     invariant every other in readers {
-      if not _rest.has(other) and not @copies_to_follower(other, post) {
-        windows.get(other) is some(window) and window.covers(post)
-      }
+      if not _rest.has(other) and not @copies_to_follower(other, post) { only_mentioned.has(other) }
     }
 
-    if not @copies_to_follower(reader, post) {
-      windows[reader] = Window { after: post.seq, oldest: post.position() }
-    }
+    if not @copies_to_follower(reader, post) { only_mentioned.push(reader) }
   }
 
-  var batch = Map<PostId, Position>()
-  batch[id] = post.position()
-  sweep.add(batch, windows)
+  sweep.add_mentions(post, only_mentioned)
 }
 
 // Returns the posts that an expiry takes, oldest first.

@@ -4,7 +4,7 @@
 // slots of one feed at a time.
 import bytes { Bytes }
 import ./batches { Batch }
-import ./feeds { Feed, Item, Position, PostId, Slot, User, Window }
+import ./feeds { Feed, Item, Position, Post, PostId, Slot, User, Window }
 
 // A feed's part of one batch. It has a copy of each post there that the window covers.
 data Portion { batch: Size, window: Window }
@@ -101,13 +101,13 @@ pub fn Sweep.contains(self, slot: Slot) -> Bool {
   false
 }
 
-// Adds the followers' copies of these posts.
-pub fn Sweep.add(edit self, take posts: Map<PostId, Position>, followers: Map<User, Window>) {
+// Adds each reader's copies of those posts that their window covers.
+pub fn Sweep.add(edit self, take posts: Map<PostId, Position>, windows: Map<User, Window>) {
   claim every slot: Slot {
     if (old self).has(slot) { @has(slot) }
   }
 
-  claim every reader, window in followers {
+  claim every reader, window in windows {
     every id, position in old posts {
       if window.covers_position(position) { @has(Slot { feed: :home(reader), item: :post(id) }) }
     }
@@ -116,9 +116,9 @@ pub fn Sweep.add(edit self, take posts: Map<PostId, Position>, followers: Map<Us
   if posts.is_empty() { return }
   (batch, at) = (Batch.new(posts), @batches.size)
   note_batch(edit @batches_of, batch, at)
-  for reader, window in followers {
+  for reader, window in windows {
     invariant every feed, portions in @shares {
-      is_done = feed is :home(owner) and followers.has(owner) and not _rest.has(owner)
+      is_done = feed is :home(owner) and windows.has(owner) and not _rest.has(owner)
       are_in_order(portions, if is_done { at + 1 } else { at })
     }
 
@@ -126,7 +126,7 @@ pub fn Sweep.add(edit self, take posts: Map<PostId, Position>, followers: Map<Us
       @shares.get(feed) is some(portions) and every portion in earlier { portions.has(portion) }
     }
 
-    invariant every other, theirs in followers {
+    invariant every other, theirs in windows {
       if batch.covers_any(theirs) and not _rest.has(other) {
         @shares.get(:home(other)) is some(portions)
           and portions.has(Portion { batch: at, window: theirs })
@@ -139,6 +139,24 @@ pub fn Sweep.add(edit self, take posts: Map<PostId, Position>, followers: Map<Us
   }
 
   @batches.push(batch)
+}
+
+// Adds these readers' copies of one post. A mention has no window, but a sweep is saved as windows.
+// So the post gets a batch to itself, where any window that covers it stands for just that copy.
+pub fn Sweep.add_mentions(edit self, post: Post, take readers: List<User>) {
+  claim every slot: Slot {
+    if (old self).has(slot) { @has(slot) }
+  }
+
+  claim every reader in old readers { @has(Slot { feed: :home(reader), item: :post(post.id) }) }
+
+  var posts = Map<PostId, Position>(), windows = Map<User, Window>()
+  posts[post.id] = post.position()
+  for reader in take readers {
+    windows[reader] = Window { after: post.seq, oldest: post.position() }
+  }
+
+  @add(posts, windows)
 }
 
 // Returns up to `count` of the items that the sweep has in this feed.
