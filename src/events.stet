@@ -39,19 +39,60 @@ pub Action is Json {
   revise as "edit"
 }
 
+// Returns the user whom the event shows to be active, if it names one.
+pub fn Action.actor(self) -> read User? {
+  match self {
+    :post(post) => post.author
+    :follow(pair) | :unfollow(pair) | :block(pair) | :unblock(pair) => pair.reader
+    :visit(visit) => visit.reader
+    :revise(_) | :delete(_) | :expire(_) => none
+  }
+}
+
 pub data Refusal { reason: Text }
 
-data Line is Json { seq: Seq, action: format.Flat<Action> }
+// Returns the event that follows the first `consumed`, or none if the line repeats one of those.
+// A repeat is known by its number alone, so the rest of it needn't make sense.
+pub fn read_next(line: [u8], consumed: Int) -> Event? {
+  claim (succeeds and result is none) == (seq_of(line) is some(seq) and seq <= consumed)
+  claim if succeeds and result is some(event) { event.seq == consumed + 1 }
 
-fn parse(line: [u8]) -> Event {
-  Line { seq, action } = json.decode<Line>(line) catch e {
-    if type_of(line) == "expire" { check_no_target(line) }
-    fail Refusal { reason: explain(e) }
+  if seq_of(line) is some(seq) and seq <= consumed { return none }
+
+  event = parse(line)
+  if event.seq - 1 != consumed {
+    fail Refusal { reason: "expected event {consumed + 1}, but got {event.seq}" }
   }
 
-  if action.value is :expire(_) { check_no_target(line) }
-  if line.contains(`\u`) { check_names(line, action.value) }
-  Event { seq, action: action.value }
+  event
+}
+
+// A line is decoded whole just once. The small types below each read a few of its fields, whatever
+// is wrong with the rest. They can't be one type, which would fail if any of its fields came twice.
+data Numbered is Json { seq: Seq }
+
+fn seq_of(line: [u8]) -> Seq? { json.try_decode<Numbered>(line.utf8_lossy())?.seq }
+
+// Decoding lets through two things that an event mustn't have, so a line that may have one of them
+// gets a second look. An expiry's target is reported ahead of anything else that's wrong with it.
+fn parse(line: [u8]) -> Event {
+  decoded = decode(line)
+  if decoded.is_expiry(line) { check_no_target(line) }
+  event = match take decoded {
+    :event(read) => read
+    :refused(reason) => fail Refusal { reason }
+  }
+
+  if line.contains(`\u`) { check_names(line, event.action) }
+  event
+}
+
+data Line is Json { seq: Seq, action: format.Flat<Action> }
+type Decoded = event(Event) | refused(reason: Text)
+
+fn decode(line: [u8]) -> Decoded {
+  Line { seq, action } = json.decode<Line>(line) catch e { return :refused(explain(e)) }
+  :event(Event { seq, action: action.value })
 }
 
 // The library's advice on these values is for whoever declares the types, and not for a sender.
@@ -70,7 +111,12 @@ data Typed { name: Text }
 
 Typed is Json { name as "type" }
 
-fn type_of(line: [u8]) -> Text? { json.try_decode<Typed>(line.utf8_lossy())?.name }
+fn Decoded.is_expiry(self, line: [u8]) -> Bool {
+  match self {
+    :event(event) => event.action is :expire(_)
+    :refused(_) => json.try_decode<Typed>(line.utf8_lossy())?.name == "expire"
+  }
+}
 
 // A RawJson is only none if it's missing, so a null counts too.
 data Targets is Json { author: json.RawJson?, reader: json.RawJson?, id: json.RawJson? }
@@ -108,35 +154,5 @@ fn check_names(line: [u8], action: Action) {
 fn check_strictly<T: Json + Owned>(line: [u8]) {
   _ = json.decode_strict<T>(line, ignores_unknown_names: true) catch e {
     fail Refusal { reason: "\"{e.path}\": {e.reason}" }
-  }
-}
-
-data Numbered is Json { seq: Seq }
-
-fn seq_of(line: [u8]) -> Seq? { json.try_decode<Numbered>(line.utf8_lossy())?.seq }
-
-// Returns the event that follows the first `consumed`, or none if the line repeats one of those.
-// A repeat is known by its number alone, so the rest of it needn't make sense.
-pub fn read_next(line: [u8], consumed: Int) -> Event? {
-  claim (succeeds and result is none) == (seq_of(line) is some(seq) and seq <= consumed)
-  claim if succeeds and result is some(event) { event.seq == consumed + 1 }
-
-  if seq_of(line) is some(seq) and seq <= consumed { return none }
-
-  event = parse(line)
-  if event.seq - 1 != consumed {
-    fail Refusal { reason: "expected event {consumed + 1}, but got {event.seq}" }
-  }
-
-  event
-}
-
-// Returns the user whom the event shows to be active, if it names one.
-pub fn Action.actor(self) -> read User? {
-  match self {
-    :post(post) => post.author
-    :follow(pair) | :unfollow(pair) | :block(pair) | :unblock(pair) => pair.reader
-    :visit(visit) => visit.reader
-    :revise(_) | :delete(_) | :expire(_) => none
   }
 }
