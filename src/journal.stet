@@ -19,8 +19,6 @@ pub type Record =
 
 Record is Bytes { is_saved = true }
 
-pub const log_name = "journal"
-
 // What the journal says. `was_whole` is false if the store's first run may have been cut short
 // before it created every shard.
 pub data Replayed { planner: Planner = Planner.new(), was_whole: Bool = false }
@@ -28,12 +26,12 @@ pub data Replayed { planner: Planner = Planner.new(), was_whole: Bool = false }
 // Returns the log, and what it says. While it's open, no other worker can start.
 pub fn open(folder: Path) -> (wal.Writer, Replayed) {
   var replayed = Replayed {}
-  log = logs.open(folder, log_name, record => replay(edit replayed, record))
+  log = logs.open(folder, logs.journal_name, record => replay(edit replayed, record))
   (log, replayed)
 }
 
 // This may be called while a worker is running.
-pub fn read(folder: Path) -> Replayed { logs.read(folder, log_name, Replayed {}, replay) }
+pub fn read(folder: Path) -> Replayed { logs.read(folder, logs.journal_name, Replayed {}, replay) }
 
 fn replay(edit replayed: Replayed, encoded: [u8]) -> Bool {
   record = bytes.try_decode<Record>(encoded) else return false

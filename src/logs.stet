@@ -5,7 +5,14 @@ import io
 import system
 import tasks
 import server/wal
-import ./journal
+import ./feeds { Shard, shared_shard }
+
+// A log's name is also that of its folder, and the one that messages give.
+pub const journal_name = "journal"
+
+pub fn shard_name(shard: Shard) -> Text {
+  if shard == shared_shard { "shared" } else { "feeds-{shard.zero_pad(2)}" }
+}
 
 pub fn has_folder(root: Path, name: Str) -> Bool { size_of("{root}/{name}") is not none }
 
@@ -34,7 +41,7 @@ fn blame(name: Str, failure: error.Error) -> error.Error {
   match failure.cause {
     :missing => missing(name)
     :damaged => damaged(name)
-    :busy if name == journal.log_name => failure  // Another worker is running.
+    :busy if name == journal_name => failure  // It's right to say that another worker has it.
     else => {
       detail =
         failure.operator_message().trim_prefix("{name}: ").replace("the journal", "this part")

@@ -128,7 +128,7 @@ fn read_feed(folder: Path, reader: User) -> View {
 
 fn read_planner(folder: Path) -> Planner {
   if parts.check(folder) is :absent { fail no_store(folder) }
-  if logs.exists(folder, journal.log_name) { journal.read(folder).planner } else { Planner.new() }
+  if logs.exists(folder, logs.journal_name) { journal.read(folder).planner } else { Planner.new() }
 }
 
 fn print_feed(options: Feed) -> u8 {

@@ -8,7 +8,6 @@ import ./feeds { Shard, Stamp, shard_count }
 import ./journal
 import ./logs
 import ./planner { Planner }
-import ./store
 
 pub type Condition = absent | being_created | whole
 
@@ -18,7 +17,7 @@ pub fn check(folder: Path) -> Condition {
   if missing(folder).is_empty() { return :whole }
 
   has_shard_folder = shard_names().any(name => logs.has_folder(folder, name))
-  was_whole = if logs.exists(folder, journal.log_name) {
+  was_whole = if logs.exists(folder, logs.journal_name) {
     journal.read(folder).was_whole
   } else {
     has_shard_folder
@@ -29,7 +28,7 @@ pub fn check(folder: Path) -> Condition {
     return :whole
   }
 
-  if logs.has_folder(folder, journal.log_name) { :being_created } else { :absent }
+  if logs.has_folder(folder, logs.journal_name) { :being_created } else { :absent }
 }
 
 // Fails unless the journal and every shard are there.
@@ -50,8 +49,8 @@ pub fn check_in_step(folder: Path, planner: Planner, stamps: [Stamp]) {
 
   var behind = List<Text>(), ahead = List<Text>()
   for shard, stamp in stamps {
-    if stamp.number < planner.chunks_stored(shard) { behind.push(store.log_name(shard)) }
-    if stamp.consumed > planner.community.consumed { ahead.push(store.log_name(shard)) }
+    if stamp.number < planner.chunks_stored(shard) { behind.push(logs.shard_name(shard)) }
+    if stamp.consumed > planner.community.consumed { ahead.push(logs.shard_name(shard)) }
   }
 
   if not behind.is_empty() {
@@ -68,7 +67,7 @@ fn refusal(folder: Path, problem: Str) -> error.Error {
 }
 
 fn missing(folder: Path) -> List<Text> {
-  ([journal.log_name] + shard_names()).filter(name => not logs.exists(folder, name))
+  ([logs.journal_name] + shard_names()).filter(name => not logs.exists(folder, name))
 }
 
-fn shard_names() -> List<Text> { List.filled_by(shard_count, shard => store.log_name(shard)) }
+fn shard_names() -> List<Text> { List.filled_by(shard_count, shard => logs.shard_name(shard)) }

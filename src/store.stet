@@ -14,10 +14,6 @@ const writes_per_checkpoint_record = 1000
 // Compacting a shard holds all of it in memory, so the shards take turns.
 pub shared port Compactions = semaphore.Semaphore
 
-pub fn log_name(shard: Shard) -> Text {
-  if shard == shared_shard { "shared" } else { "feeds-{shard.zero_pad(2)}" }
-}
-
 // Provide `Wal` with `log`, to call `append` and `maintain`. `tip` is from the latest chunk that
 // the shard had when it was opened.
 pub data OpenShard { log: wal.Writer, tip: Tip }
@@ -25,13 +21,13 @@ pub data OpenShard { log: wal.Writer, tip: Tip }
 pub fn open(folder: Path, shard: Shard) -> OpenShard {
   // Decoding every record would slow the start of each run.
   var latest = bytes.encode<Chunk>(empty_tip)
-  log = logs.open(folder, log_name(shard), record => {
+  log = logs.open(folder, logs.shard_name(shard), record => {
     latest.clear()
     latest.extend(record)
     true
   })
 
-  chunk = bytes.try_decode<Chunk>(latest) else fail logs.damaged(log_name(shard))
+  chunk = bytes.try_decode<Chunk>(latest) else fail logs.damaged(logs.shard_name(shard))
   OpenShard { log, tip: chunk.tip() }
 }
 
@@ -65,7 +61,7 @@ fn compact(folder: Path, shard: Shard, checkpoint: wal.Checkpoint) -> Bool {
   // The read may also see later chunks. Those are replayed over the checkpoint, which is harmless.
   if not wal.wait_synced(wal.last_seq()) { return false }
   loaded = load_whole(folder, shard) catch e {
-    Log.line("couldn't compact {log_name(shard)}: {e}")
+    Log.line("couldn't compact {logs.shard_name(shard)}: {e}")
     return false
   }
 
@@ -115,7 +111,7 @@ pub fn load_lists(folder: Path, lists: Set<Feed>) -> Loaded {
 pub fn load_whole(folder: Path, shard: Shard) -> Loaded { load(folder, shard, _ => true) }
 
 fn load(folder: Path, shard: Shard, is_needed: fn(Feed) -> Bool) -> Loaded {
-  logs.read(folder, log_name(shard), Loaded {}, (edit loaded, record) => {
+  logs.read(folder, logs.shard_name(shard), Loaded {}, (edit loaded, record) => {
     loaded.add(bytes.try_decode<Chunk>(record) else return false, is_needed)
     true
   })

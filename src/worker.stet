@@ -263,7 +263,7 @@ fn run_writers(settings: Settings, edit shards: [OpenShard]) {
       }
 
       journal.sync()
-      finish_compaction(settings, journal.log_name)
+      finish_compaction(settings, logs.journal_name)
     },
     () => journal.maintain(() => Work.snapshot()),
   )
@@ -275,7 +275,7 @@ fn write_shard(settings: Settings, shard: Shard, edit opened: OpenShard) {
     tasks.cancel_when(
       () => {
         write_chunks(shard, settings.chunk_size, held)
-        finish_compaction(settings, store.log_name(shard))
+        finish_compaction(settings, logs.shard_name(shard))
       },
       () => store.maintain(settings.folder, shard),
     )
