@@ -33,11 +33,13 @@ const lines_per_turn = 256
 
 const changed = tasks.Notify.new()
 
+// Every run ends by stopping, but only a signal makes it drain. That may come after the intake has
+// ended, while the writers are still compacting, so neither flag tells the other.
 type State {
   planner: Planner,
   horizons: Horizons,
-  is_stopping: Bool = false,
-  is_hurried: Bool = false,
+  is_stopping: Bool = false,  // The intake has ended, so the writers take no more chunks.
+  is_draining: Bool = false,  // The run was canceled, so it waits for no compaction.
 }
 
 shared port Work = State {
@@ -47,8 +49,8 @@ shared port Work = State {
   has_room,
   consume,
   stop,
-  hurry,
-  should_hurry,
+  begin_drain,
+  has_begun_drain,
   next_task,
   confirm,
   snapshot,
@@ -101,12 +103,12 @@ fn State.stop(edit self) {
   changed.wake_all()
 }
 
-fn State.hurry(edit self) {
-  @is_hurried = true
+fn State.begin_drain(edit self) {
+  @is_draining = true
   changed.wake_all()
 }
 
-fn State.should_hurry(self) -> Bool { @is_hurried }
+fn State.has_begun_drain(self) -> Bool { @is_draining }
 
 // Returns none if the shard's writer has to wait. `number` is the one to give its next chunk.
 fn State.next_task(edit self, shard: Shard, chunk_size: Int, number: Int) -> WriterTask? {
@@ -173,7 +175,7 @@ pub fn run(settings: Settings) -> Summary {
       // A cancel mustn't cut a chunk short, so it's the intake that stops the writers.
       () => tasks.cancel_when(
         () => tasks.uncanceled(forever, () => run_writers(settings, edit shards)),
-        hurry_when_canceled,
+        drain_when_canceled,
       ),
       () => run_intake(settings),
     )
@@ -285,24 +287,26 @@ fn write_shard(settings: Settings, shard: Shard, edit opened: OpenShard) {
 // A drain doesn't wait for this.
 fn finish_compaction(settings: Settings, log_name: Str) {
   claim if succeeds and settings.must_compact {
-    wal.checkpoint_now returned true or Work.should_hurry returned true
+    wal.checkpoint_now returned true or Work.has_begun_drain returned true
   }
 
   // Closing a log abandons its compaction, so a log that only had short runs would grow forever.
-  if Work.should_hurry() or not (settings.must_compact or wal.is_checkpoint_due()) { return }
+  if Work.has_begun_drain() or not (settings.must_compact or wal.is_checkpoint_due()) { return }
   is_compacted = tasks.cancel_when(
     () => wal.checkpoint_now(),
-    () => { _ = changed.wait_until(forever, () => Work.should_hurry()) },
+    () => {
+      _ = changed.wait_until(forever, () => Work.has_begun_drain())
+    },
   )
 
-  if settings.must_compact and not is_compacted and not Work.should_hurry() {
+  if settings.must_compact and not is_compacted and not Work.has_begun_drain() {
     fail error.other("can't compact {system.unquoted_line(log_name)}")
   }
 }
 
-fn hurry_when_canceled() {
+fn drain_when_canceled() {
   _ = tasks.sleep(forever)
-  Work.hurry()
+  Work.begin_drain()
 }
 
 // The numbers go on from the latest that the shard `held`, which the journal may not have counted.

@@ -65,7 +65,7 @@ test "a run waits for a compaction that's due or was asked for, but only until i
           write_shard(settings, 1, edit shards[1])
           expect 10s <= Clock.monotonic() - started < 11s
         },
-        () => tasks.limit_waits(10s, hurry_when_canceled),
+        () => tasks.limit_waits(10s, drain_when_canceled),
       ),
     )
   }
