@@ -40,12 +40,9 @@ pub fn View.of(
   }
 
   shared = load_lists(lists)
+  (horizon, is_overtaken) = (nearer_horizon(home, own, shared), was_overtaken(home, own, shared))
   for slot, content in shared.contents.slots { own.contents.slots[slot] = content }
-  View {
-    posts: own.contents.view(reader),
-    horizon: nearer_horizon(home, own, shared),
-    is_overtaken: was_overtaken(home, own, shared),
-  }
+  View { posts: own.contents.view(reader), horizon, is_overtaken }
 }
 
 // A new post may be on its way to either shard. Each one's chunks also speak for the other.
