@@ -42,10 +42,6 @@ pub Batch is StandIn {
   }
 }
 
-fn is_backfilled(window: Window, position: Position) -> Bool {
-  window.oldest is some(oldest) and position >= oldest
-}
-
 pub fn Batch.covers(self, window: Window, item: Item) -> Bool {
   item is :post(id) and @posts.get(id) is some(position) and window.covers_position(position)
 }
@@ -70,19 +66,19 @@ pub fn Batch.push_covered(self, window: Window, count: Int, edit items: List<Ite
   for at, entry in reverse @by_time {
     invariant every done in at..@by_time.size { items.has(:post(@by_time[done].id)) }
 
-    if not is_backfilled(window, entry.position) { break }
+    if not window.covers_as_backfill(entry.position) { break }
     if items.size >= count { return }
     items.push(:post(entry.id))
   }
 
   for at, entry in reverse @by_seq {
     invariant every id, position in @posts {
-      if is_backfilled(window, position) { items.has(:post(id)) }
+      if window.covers_as_backfill(position) { items.has(:post(id)) }
     }
 
     invariant every done in at..@by_seq.size { items.has(:post(@by_seq[done].id)) }
 
-    if entry.position.1 <= window.after or items.size >= count { return }
-    if not is_backfilled(window, entry.position) { items.push(:post(entry.id)) }
+    if not window.covers_as_new(entry.position) or items.size >= count { return }
+    if not window.covers_as_backfill(entry.position) { items.push(:post(entry.id)) }
   }
 }

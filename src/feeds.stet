@@ -20,7 +20,13 @@ pub data Window { after: Int, oldest: Position? }
 pub fn Window.covers(self, post: Post) -> Bool { @covers_position(post.position()) }
 
 pub fn Window.covers_position(self, position: Position) -> Bool {
-  position.1 > @after or (@oldest is some(oldest) and position >= oldest)
+  @covers_as_new(position) or @covers_as_backfill(position)
+}
+
+pub fn Window.covers_as_new(self, position: Position) -> Bool { position.1 > @after }
+
+pub fn Window.covers_as_backfill(self, position: Position) -> Bool {
+  @oldest is some(oldest) and position >= oldest
 }
 
 // Each reader has a home feed, and a popular author also has a shared list.

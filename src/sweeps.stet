@@ -12,10 +12,10 @@ data Portion { batch: Size, window: Window }
 // A feed may have a great many portions, so `batches_of` leads to the few that could have a post.
 pub type Sweep {
   batches: List<Batch> = [],
-  shares: Map<Feed, List<Portion>> = Map(),  // This is the name that stores have saved them under.
+  portions: Map<Feed, List<Portion>> = Map(),
   batches_of: Map<PostId, List<Int>> = Map(),
 }
-  claim every _, portions in @shares { are_in_order(portions, @batches.size) }
+  claim every _, portions in @portions { are_in_order(portions, @batches.size) }
   claim every at, batch in @batches {
     every id, _ in batch.posts { @batches_of.get(id) is some(places) and places.has(at) }
   }
@@ -36,20 +36,23 @@ fn check_order(portions: [Portion], count: Int) -> Bool {
   }
 }
 
-pub data SavedSweep { batches: List<Batch> = [], shares: Map<Feed, List<Portion>> = Map() }
+pub data SavedSweep { batches: List<Batch> = [], portions: Map<Feed, List<Portion>> = Map() }
+
+// Existing stores have the field under its earlier name.
+pub SavedSweep is Bytes { portions as "shares" }
 
 pub Sweep is Bytes
 
 pub Sweep is StandIn {
-  fn stand_in(self) -> SavedSweep { SavedSweep { batches: @batches, shares: @shares } }
+  fn stand_in(self) -> SavedSweep { SavedSweep { batches: @batches, portions: @portions } }
 
   fn from_stand_in(take saved: SavedSweep) -> Sweep? {
-    SavedSweep { batches, shares: portions } = take saved
+    SavedSweep { batches, portions } = take saved
     if not portions.all((_, theirs) => check_order(theirs, batches.size)) { return none }
 
     var batches_of = Map<PostId, List<Int>>()
     for at, batch in batches { note_batch(edit batches_of, batch, at) }
-    Sweep { batches, shares: portions, batches_of }
+    Sweep { batches, portions, batches_of }
   }
 }
 
@@ -73,12 +76,12 @@ pub fn Sweep.new() -> Sweep {
   Sweep {}
 }
 
-pub fn Sweep.is_empty(self) -> Bool { @shares.is_empty() }
+pub fn Sweep.is_empty(self) -> Bool { @portions.is_empty() }
 
-pub fn Sweep.feeds(self) -> List<Feed> { @shares.keys() }
+pub fn Sweep.feeds(self) -> List<Feed> { @portions.keys() }
 
 pub spec fn Sweep.has(self, slot: Slot) -> Bool {
-  @shares.get(slot.feed) is some(portions)
+  @portions.get(slot.feed) is some(portions)
     and portions.any(portion => covers(@batches, portion, slot.item))
 }
 
@@ -92,7 +95,7 @@ pub fn Sweep.contains(self, slot: Slot) -> Bool {
 
   :post(id) = slot.item else return false
   places = @batches_of.get(id) else return false
-  portions = @shares.get(slot.feed) else return false
+  portions = @portions.get(slot.feed) else return false
   for place in places {
     at = portions.partition_point(portion => portion.batch < place)
     if portions.get(at) is some(portion) and covers(@batches, portion, slot.item) { return true }
@@ -117,24 +120,24 @@ pub fn Sweep.add(edit self, take posts: Map<PostId, Position>, windows: Map<User
   (batch, at) = (Batch.new(posts), @batches.size)
   note_batch(edit @batches_of, batch, at)
   for reader, window in windows {
-    invariant every feed, portions in @shares {
+    invariant every feed, portions in @portions {
       is_done = feed is :home(owner) and windows.has(owner) and not _rest.has(owner)
       are_in_order(portions, if is_done { at + 1 } else { at })
     }
 
-    invariant every feed, earlier in old @shares {
-      @shares.get(feed) is some(portions) and every portion in earlier { portions.has(portion) }
+    invariant every feed, earlier in old @portions {
+      @portions.get(feed) is some(portions) and every portion in earlier { portions.has(portion) }
     }
 
     invariant every other, theirs in windows {
       if batch.covers_any(theirs) and not _rest.has(other) {
-        @shares.get(:home(other)) is some(portions)
+        @portions.get(:home(other)) is some(portions)
           and portions.has(Portion { batch: at, window: theirs })
       }
     }
 
     if batch.covers_any(window) {
-      @shares.get_or_insert(:home(reader), []).push(Portion { batch: at, window })
+      @portions.get_or_insert(:home(reader), []).push(Portion { batch: at, window })
     }
   }
 
@@ -167,7 +170,7 @@ pub fn Sweep.items(self, feed: Feed, count: Int = Int.max_value()) -> List<Item>
   }
 
   var items = List<Item>()
-  portions = @shares.get(feed) else return items
+  portions = @portions.get(feed) else return items
   for at, portion in portions {
     invariant every item: Item {
       every done in 0..at {
@@ -192,7 +195,7 @@ pub fn Sweep.first_slots(self) -> List<Slot> {
   }
 
   var slots = List<Slot>()
-  for feed, _ in @shares {
+  for feed, _ in @portions {
     invariant every slot: Slot {
       if @has(slot) and not _rest.has(slot.feed) {
         any first in slots { first.feed == slot.feed }
@@ -209,6 +212,6 @@ pub fn Sweep.first_slots(self) -> List<Slot> {
 pub fn Sweep.remove(edit self, feed: Feed) {
   claim every slot: Slot { @has(slot) == ((old self).has(slot) and slot.feed != feed) }
 
-  _ = @shares.swap_remove(feed)
-  if @shares.is_empty() { self = Sweep {} }
+  _ = @portions.swap_remove(feed)
+  if @portions.is_empty() { self = Sweep {} }
 }
