@@ -412,9 +412,12 @@ pub fn Author.expiring(self, before: Moment, keep: Count) -> List<PostId> {
 
   var ids = List<PostId>()
   for entry in @timeline.iter() {
-    // The ids so far are those of the timeline's first entries, and each of them expires.
     invariant ids.size <= entries.size and _rest.entries() == entries[ids.size..]
+
+    // The ids so far are those of the timeline's first entries.
     invariant every at in 0..ids.size { ids[at] == entries[at].value }
+
+    // Each of them expires.
     invariant every id in ids { @is_expiring(id, before, keep) }
 
     if entry.key.0 >= before or (oldest_kept is some(kept) and entry.key >= kept) { break }
