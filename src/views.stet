@@ -14,7 +14,7 @@ pub data View {
 // One more try is enough. The shared lists' first word on a shard is about a chunk that had already
 // been stored, so the second read of that shard has it, and only another compaction could overtake
 // that read too. Even then the view is safe, since a horizon that's too early just holds back more.
-// Nor could this try until it succeeds, as an older copy of a shard is overtaken every time.
+// Nor could this try until it succeeds, as an older copy of a shard may be overtaken every time.
 pub fn read(folder: Path, reader: User) -> View {
   view = read_once(folder, reader)
   if view.is_overtaken { read_once(folder, reader) } else { view }
